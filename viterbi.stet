@@ -1,0 +1,122 @@
+// Undoes convolution.encode by Viterbi's algorithm, which finds the data whose coded bits disagree
+// least with what was received. A disagreement costs as much as the received value's confidence.
+//
+// The encoder's state is its last six data bits. States j and j + 32 both lead to states 2j and
+// 2j + 1, so one step is 32 such butterflies, which run side by side in vector lanes.
+
+import arrays
+import masks
+import ./convolution
+
+const state_count = 64
+const butterfly_count = 32
+
+type State = u8 where it < state_count
+
+// For each state, the cost of the best path to it, above that of the best path overall. Any state
+// is six steps from any other, so a real cost stays below 4,000 and is never taken for
+// `unreachable`.
+type Costs = [Cost; state_count]
+type Cost = u16 where it <= unreachable
+
+const unreachable: u16 = 30_000
+
+// The coded bits on the way from state j to state 2j, as masks. Both generators tap the newest and
+// the oldest bit, so j + 32 to 2j + 1 has the same ones, and the other two branches their
+// opposites.
+const first_is_one: [u16; butterfly_count] =
+  arrays.filled_by(j => mask(convolution.first_output(u8(2 * j))))
+
+const second_is_one: [u16; butterfly_count] =
+  arrays.filled_by(j => mask(convolution.second_output(u8(2 * j))))
+
+fn mask(is_set: Bool) -> u16 {
+  if is_set { 0xffff } else { 0 }
+}
+
+// One step's choices. Bit j is set if the best path to state 2j, or to 2j + 1, came from j + 32.
+type Choices { even: u32, odd: u32 }
+
+// Takes a confidence for each coded bit, and returns the likeliest data.
+pub fn decode(received: [i8]) -> List<u8> {
+  require received.size >= 16, received.size % 16 == 0
+
+  trace_back(choose_paths(received))
+}
+
+simd fn choose_paths(received: [i8]) -> List<Choices> {
+  var costs: Costs = [unreachable; state_count]
+  costs[0] = 0
+
+  var choices = List.filled(received.size / 2, Choices { even: 0, odd: 0 })
+  for step in 0..received.size / 2 {
+    choices[step] = advance(edit costs, received[2 * step], received[2 * step + 1])
+    if step % 8 == 7 { rebase(edit costs) }
+  }
+
+  choices
+}
+
+// Extends each state's best path by one data bit, whose coded bits arrived as `first` and `second`.
+inline fn advance(edit costs: Costs, first: i8, second: i8) -> Choices {
+  (first_as_zero, first_as_one) = penalties(first)
+  (second_as_zero, second_as_one) = penalties(second)
+  total = first_as_zero + first_as_one + second_as_zero + second_as_one
+
+  var low_to_even = [u16(0); butterfly_count], high_to_even = [u16(0); butterfly_count]
+  var low_to_odd = [u16(0); butterfly_count], high_to_odd = [u16(0); butterfly_count]
+  for j in 0..butterfly_count {
+    straight = pick(first_is_one[j], first_as_zero, first_as_one)
+      + pick(second_is_one[j], second_as_zero, second_as_one)
+    crossed = total - straight
+    low_to_even[j] = costs[j] + straight
+    high_to_even[j] = costs[j + butterfly_count] + crossed
+    low_to_odd[j] = costs[j] + crossed
+    high_to_odd[j] = costs[j + butterfly_count] + straight
+  }
+
+  for j in 0..butterfly_count {
+    costs[2 * j] = min(min(low_to_even[j], high_to_even[j]), unreachable)
+    costs[2 * j + 1] = min(min(low_to_odd[j], high_to_odd[j]), unreachable)
+  }
+
+  Choices {
+    even: masks.bitmask_x32(j => high_to_even[j] < low_to_even[j]),
+    odd: masks.bitmask_x32(j => high_to_odd[j] < low_to_odd[j]),
+  }
+}
+
+inline fn pick(is_one: u16, as_zero: u16, as_one: u16) -> u16 {
+  (as_one & is_one) | (as_zero & ~is_one)
+}
+
+// Returns what it costs to take a received value for a 0, and for a 1.
+inline fn penalties(value: i8) -> (u16, u16) { (u16(max(i16(value), 0)), u16(max(-i16(value), 0))) }
+
+// Subtracts the lowest cost from all of them, so that they stay small however long the data is.
+inline fn rebase(edit costs: Costs) {
+  var lowest = unreachable
+  for state in 0..state_count { lowest = min(lowest, costs[state]) }
+  for state in 0..state_count { costs[state] -= lowest }
+}
+
+// Follows the choices back from state 0, where the encoder ends, and reads the data off the path.
+fn trace_back(choices: [Choices]) -> List<u8> {
+  require choices.size >= 8, choices.size % 8 == 0
+
+  var data = List.filled(choices.size / 8, u8(0)), state: u8 = 0
+  for step in reverse 0..choices.size {
+    data[step / 8] = (data[step / 8] >> 1) | ((state & 1) << 7)
+    state = choices[step].state_before(state)
+  }
+
+  data.truncate(data.size - 1)
+  data
+}
+
+fn Choices.state_before(self, state: State) -> State {
+  // A choice between the two fields would be a branch that's mispredicted half of the time.
+  both = (u64(@odd) << 32) | u64(@even)
+  from_high = (both >> (32 * Int(state & 1) + Int(state >> 1))) & 1
+  (state >> 1) | (u8(from_high) << 5)
+}
