@@ -1,0 +1,17 @@
+// A received bit's confidence is an i8: above zero for a 1, below zero for a 0, and further from
+// zero the surer the radio is. Zero means that it has no idea.
+
+// Whether the link leaves each bit as it was sent, or turns it into its opposite.
+pub type Polarity = upright | inverted
+
+pub fn Polarity.opposite(self) -> Polarity {
+  if self is :upright { :inverted } else { :upright }
+}
+
+// Returns the same confidence in the other bit, or for -128 the nearest that an i8 has.
+pub fn negated(value: i8) -> i8 { -max(value, -127) }
+
+// Whether the value is on the bit's side of zero.
+pub fn agrees(value: i8, bit: Bool, polarity: Polarity) -> Bool {
+  if bit == (polarity is :upright) { value > 0 } else { value < 0 }
+}

@@ -1,0 +1,49 @@
+// Orders coded bits for the air. Viterbi decoding repairs scattered errors but not runs of them, so
+// neighboring bits are sent far apart, and a fade only takes a few from each part of the message.
+//
+// The bits are written in columns of 16 and sent in rows. They're also whitened, or a packet's
+// padding would be a long run of equal bits, in which a radio loses its clock and slips.
+
+import ./confidence { Polarity, negated }
+
+const row_count = 16
+
+// The PN9 sequence, from x^9 + x^5 + 1.
+const whitening_period = 511
+const whitening: [Bool; whitening_period] = pn9()
+
+fn pn9() -> [Bool; whitening_period] {
+  var bits = [true; whitening_period]
+  for i in 9..whitening_period { bits[i] = bits[i - 9] != bits[i - 4] }
+  bits
+}
+
+fn is_whitened(index: Size) -> Bool { whitening[index % whitening_period] }
+
+// Returns where the coded bit with this index is sent. The rows go in the order 0, 3, 6 and so on,
+// modulo 16. No other stride leaves the code stronger when a fade takes several rows in turn.
+fn air_position(index: Size, column_count: Size) -> Size {
+  turn = 11 * (index % row_count) % row_count  // 11 is the inverse of 3, modulo 16.
+  turn * column_count + index / row_count
+}
+
+pub fn spread(coded: [Bool]) -> List<Bool> {
+  require coded.size % row_count == 0
+
+  var sent = List.filled(coded.size, false)
+  for index, bit in coded {
+    sent[air_position(index, coded.size / row_count)] = bit != is_whitened(index)
+  }
+
+  sent
+}
+
+// Undoes `spread` and the link's polarity, and returns a confidence for each coded bit.
+pub fn gather(received: [i8], polarity: Polarity) -> List<i8> {
+  require received.size % row_count == 0
+
+  List.filled_by(received.size, index => {
+    value = received[air_position(index, received.size / row_count)]
+    if is_whitened(index) == (polarity is :upright) { negated(value) } else { value }
+  })
+}
