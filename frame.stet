@@ -1,0 +1,50 @@
+// A frame is the marker and then a packet, coded and interleaved. All frames of a link have the
+// same size.
+
+import ./confidence { Polarity, agrees }
+import ./convolution
+import ./interleaver
+import ./marker
+import ./packet { Capacity }
+import ./viterbi
+
+// Returns the number of bits in a frame. The convolutional code adds one byte to the packet.
+pub fn size(capacity: Capacity) -> Size { marker.size + 16 * (capacity + packet.overhead + 1) }
+
+pub fn encode(message: [u8], capacity: Capacity) -> List<Bool> {
+  require message.size <= capacity
+
+  claim result.size == size(capacity)
+
+  var bits = copy marker.bits[..]
+  bits.append(interleaver.spread(convolution.encode(packet.pack(message, capacity))))
+  bits
+}
+
+// Returns the message in a frame that was received with this polarity, or none if it's beyond
+// repair. It doesn't look at the marker.
+pub fn decode(received: [i8], capacity: Capacity, polarity: Polarity) -> List<u8>? {
+  require received.size == size(capacity)
+
+  packet.unpack(viterbi.decode(interleaver.gather(received[marker.size..], polarity)))
+}
+
+// How many of a frame's bits, including its marker's, didn't arrive as they were sent.
+pub data Repairs {
+  // Those whose confidence had the wrong sign.
+  corrected: Size,
+  // Those whose confidence was zero.
+  filled: Size,
+}
+
+pub fn count_repairs(received: [i8], sent: [Bool], polarity: Polarity) -> Repairs {
+  require received.size == sent.size
+
+  var corrected: Size = 0, filled: Size = 0
+  for at, value in received {
+    corrected += Int(agrees(value, not sent[at], polarity))
+    filled += Int(value == 0)
+  }
+
+  Repairs { corrected, filled }
+}

@@ -1,0 +1,66 @@
+import random
+import ./channel
+
+const text = "पहिरोले बाटो बन्द छ"
+const capacity = 57
+const body_size = size(capacity) - marker.size
+
+test "a clean frame comes back" (message: List<u8>, spare: u8, polarity: Polarity) {
+  room = max(message.size + spare, 1)
+  received = channel.clean(encode(message, room), polarity)
+  expect decode(received, room, polarity) == message
+  expect decode(received, room, polarity.opposite()) is none
+}
+
+test "a blackout of 7/16 of the body is repaired, wherever it falls" {
+  fade = 7 * body_size / 16
+  for start in marker.size..=size(capacity) - fade by 3 {
+    var received = channel.clean(encode(text, capacity))
+    received[start..start + fade].fill(0)
+    expect decode(received, capacity, :upright) == text.bytes
+  }
+}
+
+test "a burst of wrong bits over 1/16 of the body is repaired, wherever it falls" {
+  for start in marker.size..=size(capacity) - body_size / 16 by 5 {
+    var received = channel.clean(encode(text, capacity))
+    for edit value in received[start..start + body_size / 16] { value = -value }
+    expect decode(received, capacity, :upright) == text.bytes
+  }
+}
+
+// A deviation of 0.63 is an Eb/N0 of 4 dB, where one bit in 18 arrives wrong.
+test "noise is repaired up to a point, and never gives a wrong message" {
+  var rng = random.new(3)
+  (deviation, fewest, most) = each((0.63, 49, 50), (0.85, 5, 45), (1.3, 0, 0))
+  var delivered = 0
+  for _ in 0..50 {
+    var received = channel.clean(encode(text, capacity))
+    channel.add_noise(edit received, deviation, edit rng)
+    message = decode(received, capacity, :upright) else continue
+    expect message == text.bytes
+    delivered += 1
+  }
+
+  expect fewest <= delivered <= most
+}
+
+test "a perfectly coded packet with a wrong checksum is refused" {
+  var damaged = packet.pack("flood", 5)
+  damaged[each(0..damaged.size)] ^= 4
+  bits = copy marker.bits[..] + interleaver.spread(convolution.encode(damaged))
+  expect decode(channel.clean(bits), 5, :upright) is none
+}
+
+test "silence and a steady carrier hold no message" {
+  received = List.filled(size(4), each(i8(0), 127, -128))
+  expect decode(received, 4, each(Polarity.all)) is none
+}
+
+test "repairs are counted by kind" {
+  sent = [true, true, true, false, false, false]
+  expect count_repairs([9, -1, 0, -128, 127, 5], sent, :upright)
+    == Repairs { corrected: 3, filled: 1 }
+  expect count_repairs([9, -1, 0, -128, 127, 5], sent, :inverted)
+    == Repairs { corrected: 2, filled: 1 }
+}
