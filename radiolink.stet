@@ -16,6 +16,7 @@ pub type Repairs = frame.Repairs
 // use the same one.
 export const max_capacity = packet.max_capacity
 
+// Why a call was refused.
 pub type Problem = bad_capacity | message_too_long
 
 fn checked_capacity(capacity: Int) -> Capacity fails Problem {
@@ -39,6 +40,7 @@ pub data Message { bytes: List<u8>, polarity: Polarity, repairs: Repairs }
 pub type Decoder { capacity: Capacity, recent: Window<i8> }
   where recent.size == frame.size(capacity)
 
+// Returns a decoder that has heard nothing yet.
 export fn Decoder.new(capacity: Int) -> Decoder fails Problem {
   room = checked_capacity(capacity)
   Decoder { capacity: room, recent: Window.new(frame.size(room), i8(0)) }

@@ -1,0 +1,45 @@
+#!/bin/sh
+# Builds the library for C, and tests it through its callers. It runs in the package's folder.
+set -eu
+
+work=$(mktemp -d)
+trap 'rm -r "$work"' EXIT
+
+stet build --lib c radiolink.stet -o "$work/lib"
+compile() {
+  cc -O2 -Wall -Wextra -Werror -iquote "$work/lib" "hosts/c/$1.c" "$work/lib/libradiolink.a" \
+    -pthread -lm -o "$work/$1"
+}
+compile relay
+cd "$work"
+
+invert() { LC_ALL=C tr '\144\234' '\234\144'; }
+
+echo "Lines come back as they were, upright or inverted."
+printf 'नमस्ते\n\nthe bridge is out\n' > lines
+./relay send 32 < lines > air
+./relay receive 32 < air 2> log | cmp - lines
+test "$(grep -c '^  upright, 0 bits corrected, 0 filled$' log)" = 3
+invert < air | ./relay receive 32 2> log | cmp - lines
+test "$(grep -c '^  inverted, 0 bits corrected, 0 filled$' log)" = 3
+
+echo "A fade is repaired and counted."
+{ head -c 200 air; head -c 150 /dev/zero; tail -c +351 air; } | ./relay receive 32 2> log | cmp - lines
+test "$(head -n 1 log)" = "  upright, 0 bits corrected, 150 filled"
+
+echo "The largest message comes back, and one more byte is refused."
+{ seq 20000 | tr '\n' ' ' | head -c 65535; echo; } > largest
+./relay send 65535 < largest | invert | ./relay receive 65535 2> log | cmp - largest
+status=0
+./relay send 65534 < largest > air 2> log || status=$?
+test "$status" = 1
+test ! -s air
+
+echo "A bad capacity is a usage error."
+for mode in send receive; do
+  for capacity in 0 65536 -1 ten ""; do
+    status=0
+    ./relay "$mode" "$capacity" < lines 2> log || status=$?
+    test "$status" = 2
+  done
+done
