@@ -7,8 +7,10 @@ import ./confidence
 import ./frame
 import ./marker
 import ./packet { Capacity }
+import ./sync { Sync }
 import ./window { Window }
 
+pub type Lock = sync.Lock
 pub type Polarity = confidence.Polarity
 pub type Repairs = frame.Repairs
 
@@ -37,27 +39,43 @@ export fn encode(message: [u8], capacity: Int) -> List<Bool> fails Problem {
 pub data Message { bytes: List<u8>, polarity: Polarity, repairs: Repairs }
 
 // The receiving end of a link.
-pub type Decoder { capacity: Capacity, recent: Window<i8> }
-  where recent.size == frame.size(capacity)
+pub type Decoder { capacity: Capacity, recent: Window<i8>, sync: Sync }
+  where recent.size == frame.size(capacity) and sync.period == recent.size
 
 // Returns a decoder that has heard nothing yet.
 export fn Decoder.new(capacity: Int) -> Decoder fails Problem {
   room = checked_capacity(capacity)
-  Decoder { capacity: room, recent: Window.new(frame.size(room), i8(0)) }
+  size = frame.size(room)
+  Decoder { capacity: room, recent: Window.new(size, i8(0)), sync: Sync.new(size) }
 }
 
 // Takes the radio's confidence in the next bit: above zero for a 1, below zero for a 0, and zero if
 // it has no idea. If that was the last bit of a frame that could be repaired, returns its message.
 export fn Decoder.push(edit self, value: i8) -> Message? {
   @recent.push(value)
-
-  // Every position is searched, so neither a slip nor a false marker can hide the next frame.
   received = @recent.items()
-  polarity = try marker.recognize(received[..marker.size])
 
-  // The signal may have been inverted since the marker.
-  read_message(received, @capacity, polarity)
-    else read_message(received, @capacity, polarity.opposite())
+  // Every position is searched, even when locked, so nothing earlier can hide a frame.
+  marked = marker.recognize(received[..marker.size])
+  message = if marked is not none or @sync.is_frame_due() {
+    read_either_way(received, @capacity, marked else :upright)
+  } else {
+    none
+  }
+
+  @sync.advance(marked is not none or message is not none)
+  message
+}
+
+// Says whether the decoder knows where frames are. That changes as a frame ends, or should have.
+export fn Decoder.lock(self) -> Lock { @sync.lock() }
+
+// The marker may be lost, or the signal inverted just after it, so its polarity is only a first
+// guess.
+fn read_either_way(received: [i8], capacity: Capacity, guess: Polarity) -> Message? {
+  require received.size == frame.size(capacity)
+
+  read_message(received, capacity, guess) else read_message(received, capacity, guess.opposite())
 }
 
 fn read_message(received: [i8], capacity: Capacity, polarity: Polarity) -> Message? {

@@ -102,3 +102,76 @@ test "a decoder with another capacity delivers nothing" {
   var decoder = Decoder.new(each(capacity - 1, capacity + 1))
   expect decoder.push_all(sent("a") + sent("b") + sent("c")).is_empty()
 }
+
+fn unmarked(text: Str, polarity: Polarity = :upright) -> List<i8> {
+  var values = sent(text, polarity)
+  values[..64].fill(channel.strength)
+  values
+}
+
+fn bodiless() -> List<i8> { sent("")[..64] + List.filled(frame_bits - 64, i8(0)) }
+fn blackout() -> List<i8> { List.filled(frame_bits, i8(0)) }
+
+test "a frame with a damaged marker is delivered when it's due, even if the signal has turned" {
+  turned = each(Polarity.all)
+  expect texts_in(sent("a") + unmarked("b", turned) + sent("c", turned)) == ["a", "b", "c"]
+  expect texts_in(unmarked("b", turned) + sent("c")) == ["c"]
+}
+
+test "a marker alone is enough to say when the next frame is due" {
+  expect texts_in(bodiless() + unmarked("a")) == ["a"]
+}
+
+test "frames that pass their checksums keep the lock without any markers" {
+  expect texts_in(sent("a") + unmarked("b") + unmarked("c") + unmarked("d")) == ["a", "b", "c", "d"]
+}
+
+test "one lost marker doesn't end synchronization, and two in a row do" {
+  var decoder = Decoder.new(capacity)
+  expect decoder.lock() == :searching
+  _ = decoder.push_all(sent("a"))
+  for value in blackout() + bodiless() + blackout() + bodiless() + blackout() {
+    expect decoder.push(value) is none and decoder.lock() != :searching
+  }
+
+  expect decoder.lock() == :coasting
+  expect decoder.push_all(blackout() + unmarked("b")).is_empty() and decoder.lock() == :searching
+}
+
+test "a false marker doesn't move the frame that's due" {
+  var faded = blackout()
+  faded[100..164].copy_from(sent("")[..64])
+  expect texts_in(sent("a") + faded + unmarked("b")) == ["a", "b"]
+}
+
+test "after a slip, the old alignment doesn't block the new one" {
+  expect texts_in(sent("a") + [0, 0, 0] + bodiless() + unmarked("b")) == ["a", "b"]
+}
+
+type Fate = intact | no_marker | no_body | nothing
+data Slot { fate: Fate, polarity: Polarity, slip: u8? }
+
+// The model works a frame at a time, and knows what became of each.
+test "any run of fades, slips and inversions loses only what it has to" (slots: Few<Slot>) {
+  var decoder = Decoder.new(capacity), missed = 2
+  for number, slot in slots {
+    if slot.slip is some(size) {
+      // These are too short to add up to a frame, which would restore an old alignment.
+      expect decoder.push_all(List.filled(1 + size % 50, i8(0))).is_empty()
+      missed = 2
+    }
+
+    values = match slot.fate {
+      :intact => sent("{number}", slot.polarity)
+      :no_marker => unmarked("{number}", slot.polarity)
+      :no_body => bodiless()
+      :nothing => blackout()
+    }
+
+    is_delivered = slot.fate is :intact or (slot.fate is :no_marker and missed < 2)
+    missed = if is_delivered or slot.fate is :no_body { 0 } else { missed + 1 }
+    texts = decoder.push_all(values).map(message => message.bytes.utf8_lossy())
+    expect texts == if is_delivered { ["{number}"] } else { [] }
+    expect (decoder.lock() == :locked) == (missed == 0)
+  }
+}

@@ -1,0 +1,44 @@
+// Remembers where frames were sighted, to say where the next one is due even if its marker is lost.
+//
+// Every sighting of the last two frames' time is kept, and not just one alignment. So a false
+// marker can't displace the true alignment, and after a slip the old alignment can't block the new
+// one.
+
+import ./window { Window }
+
+// How recently a frame was sighted, by its marker or by its checksum.
+pub type Lock =
+  // Not for two frames' time, so only a marker can show where a frame is.
+  | searching
+  // Within the last frame's time.
+  | locked
+  // The last frame was missed, but not the one before it.
+  | coasting
+
+pub type Sync {
+  // The number of bits in a frame.
+  pub readonly period: Size,
+  // For each recent bit, whether it was the last of a frame that was sighted.
+  sightings: Window<Bool>,
+  // How many more bits it will take for the latest sighting to be forgotten.
+  patience: Size = 0,
+} where sightings.size == 2 * period
+
+pub fn Sync.new(period: Size) -> Sync {
+  require period > 0
+
+  Sync { period, sightings: Window.new(2 * period, false) }
+}
+
+// Whether the next bit should be the last of a frame, since one ended one or two frames before it.
+pub fn Sync.is_frame_due(self) -> Bool { @sightings.items()[@period] or @sightings.items()[0] }
+
+// Moves on by one bit.
+pub fn Sync.advance(edit self, is_sighted: Bool) {
+  @sightings.push(is_sighted)
+  if is_sighted { @patience = 2 * @period } else if @patience > 0 { @patience -= 1 }
+}
+
+pub fn Sync.lock(self) -> Lock {
+  if @patience > @period { :locked } else if @patience > 0 { :coasting } else { :searching }
+}
