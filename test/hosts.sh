@@ -11,6 +11,7 @@ compile() {
     -pthread -lm -o "$work/$1"
 }
 compile relay
+compile soak
 cd "$work"
 
 invert() { LC_ALL=C tr '\144\234' '\234\144'; }
@@ -43,3 +44,6 @@ for mode in send receive; do
     test "$status" = 2
   done
 done
+
+echo "Thousands of frames cross a link with noise, fades, slips and inversions."
+./soak
