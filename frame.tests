@@ -1,9 +1,18 @@
+import codec
 import random
 import ./channel
 
 const text = "पहिरोले बाटो बन्द छ"
 const capacity = 57
 const body_size = size(capacity) - marker.size
+
+// Both ends of a link aren't updated at once, so the format mustn't drift.
+test "a frame's bits are those that a separate encoder gave" {
+  bytes =
+    codec.from_hex("034776c7272895b0c73a3ae95e3a701fde75b59c1df681c1afa3db7a") else panic("not hex")
+  expect encode("hi", 3)
+    == List.filled_by(8 * bytes.size, i => (bytes[i / 8] >> (7 - i % 8)) & 1 == 1)
+}
 
 test "a clean frame comes back" (message: List<u8>, spare: u8, polarity: Polarity) {
   room = max(message.size + spare, 1)
