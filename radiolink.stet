@@ -3,6 +3,9 @@
 
 pub module
 
+// A panic would abort the daemon.
+must not panic
+
 import ./confidence
 import ./frame
 import ./marker
@@ -52,6 +55,8 @@ export fn Decoder.new(capacity: Int) -> Decoder fails Problem {
 // Takes the radio's confidence in the next bit: above zero for a 1, below zero for a 0, and zero if
 // it has no idea. If that was the last bit of a frame that could be repaired, returns its message.
 export fn Decoder.push(edit self, value: i8) -> Message? {
+  claim terminates
+
   @recent.push(value)
   received = @recent.items()
 

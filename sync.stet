@@ -25,7 +25,7 @@ pub type Sync {
 } where sightings.size == 2 * period
 
 pub fn Sync.new(period: Size) -> Sync {
-  require period > 0
+  require 0 < period <= 1 << 54
 
   Sync { period, sightings: Window.new(2 * period, false) }
 }
