@@ -21,6 +21,10 @@ pub fn encode(message: [u8], capacity: Capacity) -> List<Bool> {
   bits
 }
 
+pub spec fn has_marker(received: [i8]) -> Bool {
+  received.size >= marker.size and marker.recognize(received[..marker.size]) is not none
+}
+
 // Returns the message in a frame that was received with this polarity, or none if it's beyond
 // repair. It doesn't look at the marker.
 pub fn decode(received: [i8], capacity: Capacity, polarity: Polarity) -> List<u8>? {

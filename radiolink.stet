@@ -9,7 +9,7 @@ must not panic
 import ./confidence
 import ./frame
 import ./marker
-import ./packet { Capacity }
+import ./packet
 import ./sync { Sync }
 import ./window { Window }
 
@@ -17,8 +17,10 @@ pub type Lock = sync.Lock
 pub type Polarity = confidence.Polarity
 pub type Repairs = frame.Repairs
 
-// A link's capacity is the size in bytes of its longest message, from 1 to this. Both ends have to
-// use the same one.
+// The size in bytes of a link's longest message. Both ends have to use the same one.
+pub type Capacity = packet.Capacity
+
+// A capacity is from 1 to this.
 export const max_capacity = packet.max_capacity
 
 // Why a call was refused.
@@ -42,11 +44,20 @@ export fn encode(message: [u8], capacity: Int) -> List<Bool> fails Problem {
 pub data Message { bytes: List<u8>, polarity: Polarity, repairs: Repairs }
 
 // The receiving end of a link.
-pub type Decoder { capacity: Capacity, recent: Window<i8>, sync: Sync }
+pub type Decoder { pub readonly capacity: Capacity, recent: Window<i8>, sync: Sync }
   where recent.size == frame.size(capacity) and sync.period == recent.size
+
+// The last frame's worth of values that were pushed, oldest first.
+pub spec fn Decoder.heard(self) -> [i8] { @recent.items() }
+
+// Whether a frame ended `age` values ago, as shown by its marker or its checksum.
+pub spec fn Decoder.was_sighted(self, age: Int) -> Bool { @sync.was_sighted(age) }
 
 // Returns a decoder that has heard nothing yet.
 export fn Decoder.new(capacity: Int) -> Decoder fails Problem {
+  claim fails == not 1 <= capacity <= 65_535
+  claim if succeeds { result.capacity == capacity and result.lock() is :searching }
+
   room = checked_capacity(capacity)
   size = frame.size(room)
   Decoder { capacity: room, recent: Window.new(size, i8(0)), sync: Sync.new(size) }
@@ -55,7 +66,22 @@ export fn Decoder.new(capacity: Int) -> Decoder fails Problem {
 // Takes the radio's confidence in the next bit: above zero for a 1, below zero for a 0, and zero if
 // it has no idea. If that was the last bit of a frame that could be repaired, returns its message.
 export fn Decoder.push(edit self, value: i8) -> Message? {
+  spec period = frame.size(old @capacity)
+  spec was_due = (old self).was_sighted(period - 1) or (old self).was_sighted(2 * period - 1)
+
   claim terminates
+  claim @capacity == old @capacity and @heard() == (old self).heard()[1..] + [value]
+
+  // A frame is sighted by its marker or its checksum, and remembered for two frames' time.
+  claim @was_sighted(0) == (frame.has_marker(@heard()) or result is not none)
+  claim every age in 1..2 * period { @was_sighted(age) == (old self).was_sighted(age - 1) }
+
+  // A frame that's marked or due is delivered if it can be repaired, in either polarity.
+  claim if frame.has_marker(@heard()) or was_due {
+    every polarity: Polarity {
+      if frame.decode(@heard(), @capacity, polarity) is not none { result is not none }
+    }
+  }
 
   @recent.push(value)
   received = @recent.items()
@@ -73,7 +99,14 @@ export fn Decoder.push(edit self, value: i8) -> Message? {
 }
 
 // Says whether the decoder knows where frames are. That changes as a frame ends, or should have.
-export fn Decoder.lock(self) -> Lock { @sync.lock() }
+export fn Decoder.lock(self) -> Lock {
+  spec period = frame.size(@capacity)
+
+  claim (result is :locked) == any age in 0..period { @was_sighted(age) }
+  claim (result is :searching) == every age in 0..2 * period { not @was_sighted(age) }
+
+  @sync.lock()
+}
 
 // The marker may be lost, or the signal inverted just after it, so its polarity is only a first
 // guess.
