@@ -30,7 +30,18 @@ pub spec fn has_marker(received: [i8]) -> Bool {
 pub fn decode(received: [i8], capacity: Capacity, polarity: Polarity) -> List<u8>? {
   require received.size == size(capacity)
 
-  packet.unpack(viterbi.decode(interleaver.gather(received[marker.size..], polarity)))
+  claim if result is some(message) {
+    packet.carries(likeliest_packet(received, polarity), message)
+  }
+
+  packet.unpack(likeliest_packet(received, polarity))
+}
+
+// Returns the frame's packet as Viterbi decoding repaired it, before its checksum is tested.
+pub fn likeliest_packet(received: [i8], polarity: Polarity) -> List<u8> {
+  require received.size >= marker.size + 16, received.size % 16 == 0
+
+  viterbi.decode(interleaver.gather(received[marker.size..], polarity))
 }
 
 // How many of a frame's bits, including its marker's, didn't arrive as they were sent.
@@ -41,11 +52,30 @@ pub data Repairs {
   filled: Size,
 }
 
+// Whether these are the numbers of bits that arrived as their opposites, and that didn't arrive.
+pub spec fn Repairs.counts(self, received: [i8], sent: [Bool], polarity: Polarity) -> Bool {
+  received.size == sent.size
+    and @corrected == wrong_count(received, sent, polarity, sent.size)
+    and @filled == received.count(value => value == 0)
+}
+
+spec fn wrong_count(received: [i8], sent: [Bool], polarity: Polarity, size: Int) -> Int {
+  if not 0 < size <= min(received.size, sent.size) { return 0 }
+  heard_one = (received[size - 1] > 0) != (polarity is :inverted)
+  is_wrong = received[size - 1] != 0 and heard_one != sent[size - 1]
+  wrong_count(received, sent, polarity, size - 1) + Int(is_wrong)
+}
+
 pub fn count_repairs(received: [i8], sent: [Bool], polarity: Polarity) -> Repairs {
   require received.size == sent.size
 
+  claim result.counts(received, sent, polarity)
+
   var corrected: Size = 0, filled: Size = 0
   for at, value in received {
+    invariant corrected == wrong_count(received, sent, polarity, at)
+    invariant filled == received[..at].count(each => each == 0)
+
     corrected += Int(agrees(value, not sent[at], polarity))
     filled += Int(value == 0)
   }

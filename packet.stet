@@ -57,3 +57,14 @@ pub spec fn carries(packet: [u8], message: [u8]) -> Bool {
     and (every i in 2 + message.size..packet.size - 4 { packet[i] == 0 })
     and packet.load_be32(packet.size - 4) == crc.crc32_of(0, packet[..packet.size - 4])
 }
+
+// Damage to any one byte of a packet, in any of its bits, is always caught.
+pub proof fn damaged_byte_is_refused(packet: [u8], at: Size, byte: u8) {
+  require packet.size >= overhead, at < packet.size, byte != packet[at]
+  require unpack(packet) is not none
+
+  claim unpack(packet.with_item_at(at, byte)) is none
+
+  contents = packet[..packet.size - checksum_size]
+  if at < contents.size { crc.crc32_shows_change(0, contents, at, byte) }
+}

@@ -72,6 +72,12 @@ export fn Decoder.push(edit self, value: i8) -> Message? {
   claim terminates
   claim @capacity == old @capacity and @heard() == (old self).heard()[1..] + [value]
 
+  // Nothing is delivered that failed its checksum, and its repairs are counted exactly.
+  claim if result is some(message) {
+    packet.carries(frame.likeliest_packet(@heard(), message.polarity), message.bytes)
+      and message.repairs.counts(@heard(), frame.encode(message.bytes, @capacity), message.polarity)
+  }
+
   // A frame is sighted by its marker or its checksum, and remembered for two frames' time.
   claim @was_sighted(0) == (frame.has_marker(@heard()) or result is not none)
   claim every age in 1..2 * period { @was_sighted(age) == (old self).was_sighted(age - 1) }
