@@ -15,3 +15,9 @@ pub fn negated(value: i8) -> i8 { -max(value, -127) }
 pub fn agrees(value: i8, bit: Bool, polarity: Polarity) -> Bool {
   if bit == (polarity is :upright) { value > 0 } else { value < 0 }
 }
+
+// Whether every bit arrived as it was sent, or every bit as its opposite, however weakly.
+pub spec fn is_clean(received: [i8], sent: [Bool], polarity: Polarity) -> Bool {
+  received.size == sent.size
+    and every at in 0..sent.size { agrees(received[at], sent[at], polarity) }
+}

@@ -20,8 +20,19 @@ fn has_odd_ones(bits: u8) -> Bool {
 
 // Returns 16 coded bits for each byte of data, and 16 more for the zeros that follow.
 pub fn encode(data: [u8]) -> List<Bool> {
+  claim result.size == 16 * (data.size + 1)
+  claim every step in 0..8 * (data.size + 1) {
+    result[2 * step] == first_output(register_at(data, step))
+      and result[2 * step + 1] == second_output(register_at(data, step))
+  }
+
   var coded = List.filled(16 * (data.size + 1), false)
   for step in 0..8 * (data.size + 1) {
+    invariant every done in 0..step {
+      coded[2 * done] == first_output(register_at(data, done))
+        and coded[2 * done + 1] == second_output(register_at(data, done))
+    }
+
     register = register_at(data, step)
     coded[2 * step] = first_output(register)
     coded[2 * step + 1] = second_output(register)
@@ -37,6 +48,6 @@ pub fn register_at(data: [u8], step: Size) -> Register {
 }
 
 // The data has zeros before and after it.
-fn byte_at(data: [u8], index: Int) -> u8 {
+pub fn byte_at(data: [u8], index: Int) -> u8 {
   if 0 <= index < data.size { data[index] } else { 0 }
 }

@@ -6,7 +6,10 @@
 
 import arrays
 import masks
-import ./convolution
+import ./confidence { agrees }
+import ./convolution { Register, byte_at, register_at }
+
+part proofs/viterbi
 
 const state_count = 64
 const butterfly_count = 32
@@ -41,16 +44,62 @@ type Choices { even: u32, odd: u32 }
 pub fn decode(received: [i8]) -> List<u8> {
   require received.size >= 16, received.size % 16 == 0
 
+  claim result.size == received.size / 16 - 1
+  claim every data: List<u8> {
+    if is_clean_code(received, data) { result == data }
+  }
+
   trace_back(choose_paths(received))
 }
 
+// Whether each of the data's coded bits arrived with the right sign.
+pub spec fn is_clean_code(received: [i8], data: [u8]) -> Bool {
+  received.size == 16 * (data.size + 1) and every step in 0..8 * (data.size + 1) {
+    fits(received[2 * step], received[2 * step + 1], register_at(data, step))
+  }
+}
+
+spec fn fits(first: i8, second: i8, register: Register) -> Bool {
+  agrees(first, convolution.first_output(register), :upright)
+    and agrees(second, convolution.second_output(register), :upright)
+}
+
 simd fn choose_paths(received: [i8]) -> List<Choices> {
+  claim result.size == received.size / 2
+  claim every data: List<u8> {
+    if is_clean_code(received, data) { follows(result, data, result.size) }
+  }
+
   var costs: Costs = [unreachable; state_count]
   costs[0] = 0
 
   var choices = List.filled(received.size / 2, Choices { even: 0, odd: 0 })
   for step in 0..received.size / 2 {
+    invariant every data: List<u8> {
+      if is_clean_code(received, data) {
+        is_only_free(costs, state_at(data, step)) and follows(choices, data, step)
+      }
+    }
+
+    spec before = costs
     choices[step] = advance(edit costs, received[2 * step], received[2 * step + 1])
+    prove every data: List<u8> {
+      if is_clean_code(received, data) {
+        is_only_free(costs, state_at(data, step + 1))
+          and choices[step].state_before(state_at(data, step + 1)) == state_at(data, step)
+      }
+    } by {
+      register_shifts(data, step)
+      clean_step(
+        before,
+        received[2 * step],
+        received[2 * step + 1],
+        costs,
+        choices[step],
+        register_at(data, step),
+      )
+    }
+
     if step % 8 == 7 { rebase(edit costs) }
   }
 
@@ -59,6 +108,8 @@ simd fn choose_paths(received: [i8]) -> List<Choices> {
 
 // Extends each state's best path by one data bit, whose coded bits arrived as `first` and `second`.
 inline fn advance(edit costs: Costs, first: i8, second: i8) -> Choices {
+  claim is_step(old costs, first, second, costs, result)
+
   (first_as_zero, first_as_one) = penalties(first)
   (second_as_zero, second_as_one) = penalties(second)
   total = first_as_zero + first_as_one + second_as_zero + second_as_one
@@ -66,6 +117,14 @@ inline fn advance(edit costs: Costs, first: i8, second: i8) -> Choices {
   var low_to_even = [u16(0); butterfly_count], high_to_even = [u16(0); butterfly_count]
   var low_to_odd = [u16(0); butterfly_count], high_to_odd = [u16(0); butterfly_count]
   for j in 0..butterfly_count {
+    invariant every k in 0..j {
+      low_to_even[k] == cost_via(costs, first, second, u8(2 * k))
+        and low_to_odd[k] == cost_via(costs, first, second, u8(2 * k + 1))
+        and high_to_even[k] == cost_via(costs, first, second, u8(2 * k + 64))
+        and high_to_odd[k] == cost_via(costs, first, second, u8(2 * k + 65))
+    }
+
+    proof butterfly_is_symmetric(j)
     straight = pick(first_is_one[j], first_as_zero, first_as_one)
       + pick(second_is_one[j], second_as_zero, second_as_one)
     crossed = total - straight
@@ -76,14 +135,30 @@ inline fn advance(edit costs: Costs, first: i8, second: i8) -> Choices {
   }
 
   for j in 0..butterfly_count {
+    invariant every k in 0..j {
+      costs[2 * k] == min(min(low_to_even[k], high_to_even[k]), unreachable)
+        and costs[2 * k + 1] == min(min(low_to_odd[k], high_to_odd[k]), unreachable)
+    }
+
     costs[2 * j] = min(min(low_to_even[j], high_to_even[j]), unreachable)
     costs[2 * j + 1] = min(min(low_to_odd[j], high_to_odd[j]), unreachable)
   }
 
-  Choices {
+  choices = Choices {
     even: masks.bitmask_x32(j => high_to_even[j] < low_to_even[j]),
     odd: masks.bitmask_x32(j => high_to_odd[j] < low_to_odd[j]),
   }
+
+  prove every j in 0..butterfly_count {
+    is_best(old costs, first, second, costs, choices, u8(2 * j))
+      and is_best(old costs, first, second, costs, choices, u8(2 * j + 1))
+  }
+
+  prove every state: State { is_best(old costs, first, second, costs, choices, state) } by {
+    prove state == 2 * (Int(state) / 2) or state == 2 * (Int(state) / 2) + 1
+  }
+
+  choices
 }
 
 inline fn pick(is_one: u16, as_zero: u16, as_one: u16) -> u16 {
@@ -95,6 +170,10 @@ inline fn penalties(value: i8) -> (u16, u16) { (u16(max(i16(value), 0)), u16(max
 
 // Subtracts the lowest cost from all of them, so that they stay small however long the data is.
 inline fn rebase(edit costs: Costs) {
+  claim every state: State {
+    if is_only_free(old costs, state) { is_only_free(costs, state) }
+  }
+
   var lowest = unreachable
   for state in 0..state_count { lowest = min(lowest, costs[state]) }
   for state in 0..state_count { costs[state] -= lowest }
@@ -104,8 +183,22 @@ inline fn rebase(edit costs: Costs) {
 fn trace_back(choices: [Choices]) -> List<u8> {
   require choices.size >= 8, choices.size % 8 == 0
 
+  claim result.size == choices.size / 8 - 1
+  claim every sent: List<u8> {
+    if choices.size == 8 * (sent.size + 1) and follows(choices, sent, choices.size) {
+      result == sent
+    }
+  }
+
   var data = List.filled(choices.size / 8, u8(0)), state: u8 = 0
   for step in reverse 0..choices.size {
+    invariant every sent: List<u8> {
+      if choices.size == 8 * (sent.size + 1) and follows(choices, sent, choices.size) {
+        state == state_at(sent, step) and has_bits_from(data, sent, step)
+      }
+    }
+
+    prove every sent: List<u8> { shifts_in_a_bit(sent, step) } by { bit_is_shifted_in(sent, step) }
     data[step / 8] = (data[step / 8] >> 1) | ((state & 1) << 7)
     state = choices[step].state_before(state)
   }
@@ -115,6 +208,14 @@ fn trace_back(choices: [Choices]) -> List<u8> {
 }
 
 fn Choices.state_before(self, state: State) -> State {
+  claim result
+    == state / 2
+      + if ((if state % 2 == 0 { @even } else { @odd }) >> Int(state / 2)) & 1 == 1 {
+        32
+      } else {
+        0
+      }
+
   // A choice between the two fields would be a branch that's mispredicted half of the time.
   both = (u64(@odd) << 32) | u64(@even)
   from_high = (both >> (32 * Int(state & 1) + Int(state >> 1))) & 1
