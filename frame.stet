@@ -1,7 +1,7 @@
 // A frame is the marker and then a packet, coded and interleaved. All frames of a link have the
 // same size.
 
-import ./confidence { Polarity, agrees }
+import ./confidence { Polarity, agrees, is_clean }
 import ./convolution
 import ./interleaver
 import ./marker
@@ -81,4 +81,26 @@ pub fn count_repairs(received: [i8], sent: [Bool], polarity: Polarity) -> Repair
   }
 
   Repairs { corrected, filled }
+}
+
+// A clean frame's marker gives its polarity, and its body gives its message.
+pub proof fn clean_frame_is_read(
+  message: [u8],
+  capacity: Capacity,
+  received: [i8],
+  polarity: Polarity,
+) {
+  require message.size <= capacity
+  require is_clean(received, encode(message, capacity), polarity)
+
+  claim marker.recognize(received[..marker.size]) == polarity
+  claim decode(received, capacity, polarity) is some(bytes) and bytes == message
+
+  packed = packet.pack(message, capacity)
+  coded = convolution.encode(packed)
+  prove is_clean(received[..marker.size], marker.bits, polarity)
+  prove is_clean(received[marker.size..], interleaver.spread(coded), polarity)
+  interleaver.gather_undoes_spread(coded, received[marker.size..], polarity)
+  prove viterbi.is_clean_code(interleaver.gather(received[marker.size..], polarity), packed)
+  prove likeliest_packet(received, polarity) == packed
 }

@@ -4,7 +4,7 @@
 // The bits are written in columns of 16 and sent in rows. They're also whitened, or a packet's
 // padding would be a long run of equal bits, in which a radio loses its clock and slips.
 
-import ./confidence { Polarity, negated }
+import ./confidence { Polarity, is_clean, negated }
 
 const row_count = 16
 
@@ -32,8 +32,23 @@ fn air_position(index: Size, column_count: Size) -> Size {
 pub fn spread(coded: [Bool]) -> List<Bool> {
   require coded.size % row_count == 0
 
+  claim result.size == coded.size
+  claim every index in 0..coded.size {
+    result[air_position(index, coded.size / row_count)] == (coded[index] != is_whitened(index))
+  }
+
   var sent = List.filled(coded.size, false)
   for index, bit in coded {
+    invariant every done in 0..index {
+      sent[air_position(done, coded.size / row_count)] == (coded[done] != is_whitened(done))
+    }
+
+    prove every done in 0..index {
+      air_position(done, coded.size / row_count) != air_position(index, coded.size / row_count)
+    } by {
+      positions_differ(done, index, coded.size / row_count)
+    }
+
     sent[air_position(index, coded.size / row_count)] = bit != is_whitened(index)
   }
 
@@ -48,4 +63,20 @@ pub fn gather(received: [i8], polarity: Polarity) -> List<i8> {
     value = received[air_position(index, received.size / row_count)]
     if is_whitened(index) == (polarity is :upright) { negated(value) } else { value }
   })
+}
+
+pub proof fn gather_undoes_spread(coded: [Bool], received: [i8], polarity: Polarity) {
+  require coded.size % row_count == 0
+  require is_clean(received, spread(coded), polarity)
+
+  claim is_clean(gather(received, polarity), coded, :upright)
+}
+
+proof fn positions_differ(a: Size, b: Size, column_count: Size) {
+  require a < b < row_count * column_count <= 1 << 56
+
+  claim air_position(a, column_count) != air_position(b, column_count) by {
+    cases a % row_count
+    cases b % row_count
+  }
 }

@@ -2,7 +2,7 @@
 
 import arrays
 import masks
-import ./confidence { Polarity }
+import ./confidence { Polarity, is_clean }
 
 pub const size = 64
 
@@ -23,8 +23,14 @@ const threshold = 5
 pub simd fn recognize(values: [i8]) -> Polarity? {
   require values.size == size
 
+  claim every polarity: Polarity {
+    if is_clean(values, bits, polarity) { result == polarity }
+  }
+
   ones = masks.bitmask_x64(i => values[i] > 0)
   zeros = masks.bitmask_x64(i => values[i] < 0)
+  prove if is_clean(values, bits, :upright) { ones == pattern and zeros == ~pattern }
+  prove if is_clean(values, bits, :inverted) { ones == ~pattern and zeros == pattern }
   ayes = ((ones & pattern) | (zeros & ~pattern)).count_ones()
   voters = (ones | zeros).count_ones()
 

@@ -1,8 +1,9 @@
 // Rules that span many calls. Each function here makes the real calls, and is proved for all
 // inputs.
 
+import ./confidence { is_clean }
 import ./frame
-import ./radiolink { Decoder }
+import ./radiolink { Decoder, Message, Polarity }
 
 // One damaged marker doesn't end synchronization if the following marker arrives where expected.
 // The first of the two frames can be anything at all, and so can the second's body.
@@ -26,4 +27,33 @@ pub fn outlasts_a_damaged_marker(edit decoder: Decoder, damaged: [i8], following
   }
 
   decoder.lock() is :locked
+}
+
+// A clean transmission comes back byte for byte, whether inverted or not. The decoder can be in any
+// state, so no earlier slip, inversion or false marker can cost this frame.
+pub fn delivers_a_clean_frame(
+  edit decoder: Decoder,
+  bytes: [u8],
+  received: [i8],
+  polarity: Polarity,
+) -> Bool {
+  proved require bytes.size <= decoder.capacity
+  proved require is_clean(received, radiolink.encode(bytes, decoder.capacity), polarity)
+
+  claim result
+
+  var latest: Message? = none
+  for at, value in received {
+    invariant decoder.capacity == old decoder.capacity
+    invariant decoder.heard() == ((old decoder).heard() + received)[at..at + received.size]
+    invariant if at == received.size {
+      latest is some(message) and message.bytes == bytes and message.polarity == polarity
+    }
+
+    latest = decoder.push(value)
+    proof frame.clean_frame_is_read(bytes, decoder.capacity, received, polarity)
+    prove if at + 1 == received.size { decoder.heard() == received }
+  }
+
+  latest is some(message) and message.bytes == bytes and message.polarity == polarity
 }

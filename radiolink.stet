@@ -35,6 +35,9 @@ export fn frame_size(capacity: Int) -> Int fails Problem { frame.size(checked_ca
 
 // Returns the bits to send for a message, in order. Frames may follow each other with no gap.
 export fn encode(message: [u8], capacity: Int) -> List<Bool> fails Problem {
+  claim succeeds == (1 <= capacity <= 65_535 and message.size <= capacity)
+  claim if succeeds { result == frame.encode(message, capacity) }
+
   room = checked_capacity(capacity)
   if message.size > room { fail :message_too_long }
   frame.encode(message, room)
@@ -87,6 +90,12 @@ export fn Decoder.push(edit self, value: i8) -> Message? {
     every polarity: Polarity {
       if frame.decode(@heard(), @capacity, polarity) is not none { result is not none }
     }
+  }
+
+  // If it can be repaired in its marker's polarity, that's the reading that's delivered.
+  claim if marker.recognize(@heard()[..marker.size]) is some(polarity)
+      and frame.decode(@heard(), @capacity, polarity) is some(bytes) {
+    result is some(message) and message.bytes == bytes and message.polarity == polarity
   }
 
   @recent.push(value)
