@@ -28,11 +28,6 @@ pub fn encode(data: [u8]) -> List<Bool> {
 
   var coded = List.filled(16 * (data.size + 1), false)
   for step in 0..8 * (data.size + 1) {
-    invariant every done in 0..step {
-      coded[2 * done] == first_output(register_at(data, done))
-        and coded[2 * done + 1] == second_output(register_at(data, done))
-    }
-
     register = register_at(data, step)
     coded[2 * step] = first_output(register)
     coded[2 * step + 1] = second_output(register)

@@ -73,9 +73,6 @@ pub fn count_repairs(received: [i8], sent: [Bool], polarity: Polarity) -> Repair
 
   var corrected: Size = 0, filled: Size = 0
   for at, value in received {
-    invariant corrected == wrong_count(received, sent, polarity, at)
-    invariant filled == received[..at].count(each => each == 0)
-
     corrected += Int(agrees(value, not sent[at], polarity))
     filled += Int(value == 0)
   }
@@ -100,6 +97,8 @@ pub proof fn clean_frame_is_read(
   coded = convolution.encode(packed)
   prove is_clean(received[..marker.size], marker.bits, polarity)
   prove is_clean(received[marker.size..], interleaver.spread(coded), polarity)
+
+  // Each stage of decoding undoes one of encoding.
   interleaver.gather_undoes_spread(coded, received[marker.size..], polarity)
   prove viterbi.is_clean_code(interleaver.gather(received[marker.size..], polarity), packed)
   prove likeliest_packet(received, polarity) == packed

@@ -39,10 +39,6 @@ pub fn spread(coded: [Bool]) -> List<Bool> {
 
   var sent = List.filled(coded.size, false)
   for index, bit in coded {
-    invariant every done in 0..index {
-      sent[air_position(done, coded.size / row_count)] == (coded[done] != is_whitened(done))
-    }
-
     prove every done in 0..index {
       air_position(done, coded.size / row_count) != air_position(index, coded.size / row_count)
     } by {
@@ -75,8 +71,5 @@ pub proof fn gather_undoes_spread(coded: [Bool], received: [i8], polarity: Polar
 proof fn positions_differ(a: Size, b: Size, column_count: Size) {
   require a < b < row_count * column_count <= 1 << 56
 
-  claim air_position(a, column_count) != air_position(b, column_count) by {
-    cases a % row_count
-    cases b % row_count
-  }
+  claim air_position(a, column_count) != air_position(b, column_count)
 }

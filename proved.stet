@@ -18,7 +18,6 @@ pub fn outlasts_a_damaged_marker(edit decoder: Decoder, damaged: [i8], following
 
   values = damaged + following
   for at, value in values {
-    invariant decoder.capacity == old decoder.capacity
     invariant decoder.heard() == ((old decoder).heard() + values)[at..at + period]
     invariant decoder.was_sighted(if at < 2 * period { at } else { 0 })
 
@@ -44,7 +43,6 @@ pub fn delivers_a_clean_frame(
 
   var latest: Message? = none
   for at, value in received {
-    invariant decoder.capacity == old decoder.capacity
     invariant decoder.heard() == ((old decoder).heard() + received)[at..at + received.size]
     invariant if at == received.size {
       latest is some(message) and message.bytes == bytes and message.polarity == polarity
@@ -52,7 +50,6 @@ pub fn delivers_a_clean_frame(
 
     latest = decoder.push(value)
     proof frame.clean_frame_is_read(bytes, decoder.capacity, received, polarity)
-    prove if at + 1 == received.size { decoder.heard() == received }
   }
 
   latest is some(message) and message.bytes == bytes and message.polarity == polarity

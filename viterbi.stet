@@ -154,10 +154,6 @@ inline fn advance(edit costs: Costs, first: i8, second: i8) -> Choices {
       and is_best(old costs, first, second, costs, choices, u8(2 * j + 1))
   }
 
-  prove every state: State { is_best(old costs, first, second, costs, choices, state) } by {
-    prove state == 2 * (Int(state) / 2) or state == 2 * (Int(state) / 2) + 1
-  }
-
   choices
 }
 

@@ -39,7 +39,7 @@ spec fn shifts_in_a_bit(data: [u8], step: Size) -> Bool {
 proof fn bit_is_shifted_in(data: [u8], step: Size) {
   require step < 1 << 55
 
-  claim shifts_in_a_bit(data, step) by { cases step % 8 }
+  claim shifts_in_a_bit(data, step)
 
   register_shifts(data, step)
 }
@@ -77,13 +77,11 @@ spec fn is_step(before: Costs, first: i8, second: i8, after: Costs, choices: Cho
 proof fn butterfly_is_symmetric(j: Int) {
   require 0 <= j < butterfly_count
 
-  claim first_is_one[j] == mask(convolution.first_output(u8(2 * j))) by { cases j }
-  claim second_is_one[j] == mask(convolution.second_output(u8(2 * j))) by { cases j }
+  claim first_is_one[j] == mask(convolution.first_output(u8(2 * j)))
+  claim second_is_one[j] == mask(convolution.second_output(u8(2 * j)))
   claim are_opposite(u8(2 * j), u8(2 * j + 1))
-      and are_opposite(u8(2 * j), u8(2 * j + 64))
-      and are_opposite(u8(2 * j + 64), u8(2 * j + 65)) by {
-    cases j
-  }
+    and are_opposite(u8(2 * j), u8(2 * j + 64))
+    and are_opposite(u8(2 * j + 64), u8(2 * j + 65))
 }
 
 spec fn are_opposite(a: Register, b: Register) -> Bool {
@@ -109,21 +107,11 @@ proof fn clean_step(
     prove every register: Register {
       if register / 2 == sent / 2 and register != sent { are_opposite(register, sent) }
     } by bits
-
-    prove every register: Register {
-      (cost_via(before, first, second, register) == 0) == (register == sent)
-    }
-
-    prove every state in 0..state_count { (after[state] == 0) == (state == sent % 64) } by {
-      prove is_best(before, first, second, after, choices, u8(state))
-    }
-
-    prove is_best(before, first, second, after, choices, sent % 64)
   }
 }
 
 proof fn register_shifts(data: [u8], step: Size) {
   require step < 1 << 55
 
-  claim register_at(data, step) & 63 == state_at(data, step + 1) by { cases step % 8 }
+  claim register_at(data, step) & 63 == state_at(data, step + 1)
 }
