@@ -18,6 +18,7 @@ pub fn agrees(value: i8, bit: Bool, polarity: Polarity) -> Bool {
 
 // Whether every bit arrived as it was sent, or every bit as its opposite, however weakly.
 pub spec fn is_clean(received: [i8], sent: [Bool], polarity: Polarity) -> Bool {
-  received.size == sent.size
-    and every at in 0..sent.size { agrees(received[at], sent[at], polarity) }
+  received.size == sent.size and every at in 0..sent.size {
+    received[at] != 0 and ((received[at] > 0) == sent[at]) == (polarity is :upright)
+  }
 }

@@ -204,13 +204,9 @@ fn trace_back(choices: [Choices]) -> List<u8> {
 }
 
 fn Choices.state_before(self, state: State) -> State {
-  claim result
-    == state / 2
-      + if ((if state % 2 == 0 { @even } else { @odd }) >> Int(state / 2)) & 1 == 1 {
-        32
-      } else {
-        0
-      }
+  spec field = if state % 2 == 0 { @even } else { @odd }
+
+  claim result == state / 2 + if (field >> Int(state / 2)) & 1 == 1 { 32 } else { 0 }
 
   // A choice between the two fields would be a branch that's mispredicted half of the time.
   both = (u64(@odd) << 32) | u64(@even)
