@@ -29,6 +29,10 @@ test "26 bits are enough when the rest have faded, but not 24" {
   expect recognize(heard(:upright, i => if i < 24 { 100 } else { faded })) is none
 }
 
+test "25 bits are enough when the rest are zero" {
+  expect recognize(heard(:inverted, i => if i < 25 { 100 } else { 0 })) == :inverted
+}
+
 test "silence and a steady carrier aren't markers" {
   expect recognize(List.filled(size, each(i8(0), 127, -128))) is none
 }

@@ -89,6 +89,11 @@ test "frames are found again after an inversion" {
   expect messages_in(stream).last()?.polarity == :inverted
 }
 
+test "a marker that was inverted without its body counts as corrected" {
+  [message] = messages_in(sent("a", :inverted)[..64] + sent("a")[64..]) else panic("one message")
+  expect message.polarity == :upright and message.repairs == Repairs { corrected: 64, filled: 0 }
+}
+
 test "false markers don't hide a frame" {
   false_markers = sent("")[..64] + sent("", :inverted)[..64]
   expect texts_in(false_markers + sent("a") + false_markers + sent("b")) == ["a", "b"]
