@@ -16,3 +16,18 @@
 4. A slip, an inversion or a false marker never costs me a clean frame that comes after it.
 5. The repair counts are the numbers of bits that really were wrong or missing.
 6. Nothing that the radio hears can crash the daemon, or make the decoder's memory grow.
+
+## Other rules
+- A message comes out with the push that completes its frame. If a slip has shortened the last frame
+  of a transmission, that takes a few more pushes, and zeros will do.
+- A frame is *sighted* if its marker is recognized or its checksum passes. Two frames in a row that
+  aren't sighted end synchronization. The lock changes as a frame ends, and not at its marker.
+- A frame with an unrecognizable marker is lost unless one was sighted exactly one or two frames
+  before it. So the first frame after a slip, or after a gap, needs its marker.
+- A marker is recognized with up to 12 of its 64 bits wrong, or with 25 right and the rest zero.
+- Noise looks like a marker about once in a million bits, and the decoder then reports a lock for
+  two frames' time. That never hides a real frame.
+- A frame that can't be repaired is dropped without a report.
+- Repair counts include the marker. If the signal inverts between a marker and its body, the message
+  has the body's polarity, and the marker's bits count as corrected.
+- A message may be empty, and may hold any bytes. One that's too long is refused, not split.

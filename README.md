@@ -1,3 +1,97 @@
 # radiolink
 
-A library for a C relay daemon, which recovers messages from a stream of uncertain radio bits.
+Carries short messages over a radio link that fades, slips and inverts. It's a library for a C relay
+daemon, which keeps the radio and pushes one confidence value for each received bit. The library
+finds frame markers, works out the signal's polarity, repairs errors by Viterbi decoding, and
+returns checked messages with repair counts. It has the matching encoder too.
+
+## Try it
+Build the library and the small relay, which uses standard input and output in place of a radio:
+
+```sh
+stet release radiolink.stet --lib c -o out
+cc -O2 -iquote out hosts/c/relay.c out/libradiolink.a -pthread -o out/relay
+```
+
+Send a message, blank 150 of its bits, and invert the rest:
+
+```sh
+echo 'The bridge is out' | out/relay send 32 > out/air
+{ head -c 200 out/air; head -c 150 /dev/zero; tail -c +351 out/air; } |
+  LC_ALL=C tr '\144\234' '\234\144' | out/relay receive 32
+```
+```text
+The bridge is out
+  inverted, 0 bits corrected, 150 filled
+```
+
+## Call it from C
+Both ends agree on a *capacity*, which is the size of the longest message, from 1 to 65,535 bytes. A
+confidence is an `int8_t`: above zero for a 1, below zero for a 0, and zero for "no idea".
+
+```c
+#include <stdio.h>
+#include "radiolink.h"
+
+int main(void) {
+  radiolink_DecoderOrProblem decoder = radiolink_Decoder_new(160);
+  if (decoder.kind != radiolink_DecoderOrProblem_ok) return 1;
+
+  radiolink_Bytes text = {(const uint8_t *)"namaste", 7};
+  radiolink_BoolListOrProblem bits = radiolink_encode(text, 160);
+  if (bits.kind != radiolink_BoolListOrProblem_ok) return 1;
+
+  for (size_t i = 0; i < bits.ok.size; i++) {
+    int8_t confidence = bits.ok.data[i] ? 90 : -90;  // This would come from the radio.
+    radiolink_MessageOrNone got = radiolink_Decoder_push(&decoder.ok, confidence);
+    if (!got.is_some) continue;
+    fwrite(got.value.bytes.data, 1, got.value.bytes.size, stdout);
+    printf(" (%d corrected)\n", (int)got.value.repairs.corrected);  // namaste (0 corrected)
+    radiolink_drop_Message(&got.value);
+  }
+
+  radiolink_drop_BoolList(&bits.ok);
+  radiolink_drop_Decoder(&decoder.ok);
+}
+```
+`radiolink_Decoder_lock` says whether the decoder is `searching`, `locked`, or `coasting` past a
+missed frame, and `radiolink_frame_size` gives the bits in a frame. Use each decoder from one thread
+at a time. The generated header describes every call.
+
+## On the air
+A frame has 16 × capacity + 176 bits, however short its message is.
+
+| Stage | What it does | File |
+|-|-|-|
+| Packet | Adds a length, padding and a CRC-32 | packet.stet |
+| Code | Rate 1/2, constraint length 7, generators 171 and 133 | convolution.stet, viterbi.stet |
+| Interleaver | Sends neighboring bits far apart, and whitens them | interleaver.stet |
+| Marker | Puts 64 known bits in front | marker.stet, sync.stet |
+
+A fade that the radio reports as zeros can take 7/16 of a frame's body. With steady noise that flips
+one bit in 18, nearly every frame still arrives. A slip or an inversion in the middle of a frame
+loses that frame, but not the next. The checksum catches accidents, all but about one in four
+billion, and not forgeries.
+
+At a capacity of 160, one server core decodes about 15 million bits a second. Each marker costs up
+to two decodings of a whole frame, so a jammer that sends nothing but markers slows that to about
+350,000, and at the largest capacity to about 2,500. The largest capacity takes about 13 MB.
+
+## What's proved
+- A clean frame comes back byte for byte, inverted or not, however weak its confidences are and
+  whatever the decoder heard before it. That nothing extra comes out with it is only tested.
+- A message is only delivered if its repaired packet passes its checksum. A packet with one damaged
+  byte never passes.
+- After a frame is sighted, one damaged frame doesn't end synchronization if the following marker
+  arrives where expected. A frame that's due is delivered if its body can be repaired, even with no
+  marker.
+- A message's repair counts are exactly the bits that arrived wrong, and as zero, compared with that
+  message's frame.
+- No input makes the library panic, and every push ends. Running out of memory still aborts.
+
+## What's only tested
+- How much noise and fading is repaired, and how much damage a marker can take. The vectorized
+  Viterbi decoder and marker search are compared with plain versions.
+- That the bits on the air are the format above.
+- The C callers. test/hosts.sh runs the relay up to the largest message, and hosts/c/soak.c, which
+  sends thousands of frames through noise, fades, slips and inversions.
