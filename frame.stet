@@ -16,7 +16,7 @@ pub fn encode(message: [u8], capacity: Capacity) -> List<Bool> {
 
   claim result.size == size(capacity)
 
-  var bits = copy marker.bits[..]
+  var bits = copy marker.bits
   bits.append(interleaver.spread(convolution.encode(packet.pack(message, capacity))))
   bits
 }

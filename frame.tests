@@ -57,7 +57,7 @@ test "noise is repaired up to a point, and never gives a wrong message" {
 test "a perfectly coded packet with a wrong checksum is refused" {
   var damaged = packet.pack("flood", 5)
   damaged[each(0..damaged.size)] ^= 4
-  bits = copy marker.bits[..] + interleaver.spread(convolution.encode(damaged))
+  bits = marker.bits + interleaver.spread(convolution.encode(damaged))
   expect decode(channel.clean(bits), 5, :upright) is none
 }
 

@@ -1,6 +1,5 @@
 // The 64 bits that begin every frame, and how to recognize them through noise.
 
-import arrays
 import masks
 import ./confidence { Polarity, is_clean }
 
@@ -10,7 +9,7 @@ pub const size = 64
 // so that the first bit to be sent is the lowest.
 const pattern: u64 = 0x0da9_14e4_e36e_e2c0
 
-pub const bits: [Bool; size] = arrays.filled_by(i => (pattern >> i) & 1 == 1)
+pub const bits: List<Bool> = List.filled_by(size, i => (pattern >> i) & 1 == 1)
 
 // How many standard deviations of noise a match has to stand above. Noise does that at about one
 // position in a million, whatever its volume, and then only costs a decoding that fails.

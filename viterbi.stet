@@ -4,7 +4,6 @@
 // The encoder's state is its last six data bits. States j and j + 32 both lead to states 2j and
 // 2j + 1, so one step is 32 such butterflies, which run side by side in vector lanes.
 
-import arrays
 import masks
 import ./confidence { agrees }
 import ./convolution { Register, byte_at, register_at }
@@ -27,11 +26,10 @@ const unreachable: u16 = 30_000
 // The coded bits on the way from state j to state 2j, as masks. Both generators tap the newest and
 // the oldest bit, so j + 32 to 2j + 1 has the same ones, and the other two branches their
 // opposites.
-const first_is_one: [u16; butterfly_count] =
-  arrays.filled_by(j => mask(convolution.first_output(u8(2 * j))))
+const first_is_one = List.filled_by(butterfly_count, j => mask(convolution.first_output(u8(2 * j))))
 
-const second_is_one: [u16; butterfly_count] =
-  arrays.filled_by(j => mask(convolution.second_output(u8(2 * j))))
+const second_is_one =
+  List.filled_by(butterfly_count, j => mask(convolution.second_output(u8(2 * j))))
 
 fn mask(is_set: Bool) -> u16 {
   if is_set { 0xffff } else { 0 }
