@@ -16,6 +16,7 @@
 4. A slip, an inversion or a false marker never costs me a clean frame that comes after it.
 5. The repair counts are the numbers of bits that really were wrong or missing.
 6. Nothing that the radio hears can crash the daemon, or make the decoder's memory grow.
+7. The bits on the air don't change, so that an updated end still understands an old one.
 
 ## Other rules
 - A message comes out with the push that completes its frame. If a slip has shortened the last frame

@@ -63,10 +63,10 @@ A frame has 16 × capacity + 176 bits, however short its message is.
 
 | Stage | What it does | File |
 |-|-|-|
-| Packet | Adds a length, padding and a CRC-32 | packet.stet |
-| Code | Rate 1/2, constraint length 7, generators 171 and 133 | convolution.stet, viterbi.stet |
-| Interleaver | Sends neighboring bits far apart, and whitens them | interleaver.stet |
-| Marker | Puts 64 known bits in front | marker.stet, sync.stet |
+| Packet | A 2-byte length, the message, zeros up to the capacity, and a CRC-32, high bits first | packet.stet |
+| Code | Rate 1/2, constraint length 7, generators 171 and 133, ended by a zero byte | convolution.stet, viterbi.stet |
+| Interleaver | Whitens with PN9, writes columns of 16, and sends rows 0, 3, 6… modulo 16 | interleaver.stet |
+| Marker | Puts the 64 bits 034776C7272895B0 in front | marker.stet, sync.stet |
 
 A fade that the radio reports as zeros can take 7/16 of a frame's body. With steady noise that flips
 one bit in 18, nearly every frame still arrives. A slip or an inversion in the middle of a frame
@@ -92,6 +92,7 @@ to two decodings of a whole frame, so a jammer that sends nothing but markers sl
 ## What's only tested
 - How much noise and fading is repaired, and how much damage a marker can take. The vectorized
   Viterbi decoder and marker search are compared with plain versions.
-- That the bits on the air are the format above.
+- That the bits on the air are the format above. format.tests compares them with a plain encoder,
+  and with frames that were recorded at capacities from 1 to 65,535.
 - The C callers. test/hosts.sh runs the relay up to the largest message, and hosts/c/soak.c, which
   sends thousands of frames through noise, fades, slips and inversions.
