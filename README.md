@@ -75,7 +75,8 @@ billion, and not forgeries.
 
 At a capacity of 160, one server core decodes about 15 million bits a second. Each marker costs up
 to two decodings of a whole frame, so a jammer that sends nothing but markers slows that to about
-350,000, and at the largest capacity to about 2,500. The largest capacity takes about 13 MB.
+350,000, and at the largest capacity to about 2,500. A decoder takes at most 12 bytes
+for each bit of a frame, which is about 13 MB at the largest capacity.
 
 ## What's proved
 - A clean frame comes back byte for byte, inverted or not, however weak its confidences are and
@@ -94,5 +95,6 @@ to two decodings of a whole frame, so a jammer that sends nothing but markers sl
   Viterbi decoder and marker search are compared with plain versions.
 - That the bits on the air are the format above. format.tests compares them with a plain encoder,
   and with frames that were recorded at capacities from 1 to 65,535.
+- That a decoder's memory doesn't grow. hosts/c/memory.c counts it after every push.
 - The C callers. test/hosts.sh runs the relay up to the largest message, and hosts/c/soak.c, which
   sends thousands of frames through noise, fades, slips and inversions.

@@ -12,6 +12,7 @@ compile() {
 }
 compile relay
 compile soak
+compile memory
 cd "$work"
 
 invert() { LC_ALL=C tr '\144\234' '\234\144'; }
@@ -47,3 +48,6 @@ done
 
 echo "Thousands of frames cross a link with noise, fades, slips and inversions."
 ./soak
+
+echo "A decoder's memory doesn't grow, whatever it hears."
+./memory

@@ -7,15 +7,8 @@
 #include <stdio.h>
 #include <stdlib.h>
 #include <string.h>
+#include "check.h"
 #include "radiolink.h"
-
-#define CHECK(condition) \
-  do { \
-    if (!(condition)) { \
-      fprintf(stderr, "soak.c:%d: failed: %s\n", __LINE__, #condition); \
-      exit(1); \
-    } \
-  } while (0)
 
 enum { CAPACITY = 64, STRENGTH = 40, NOISE = 18 };
 
