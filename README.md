@@ -97,4 +97,5 @@ for each bit of a frame, which is about 13 MB at the largest capacity.
   and with frames that were recorded at capacities from 1 to 65,535.
 - That a decoder's memory doesn't grow. hosts/c/memory.c counts it after every push.
 - The C callers. test/hosts.sh runs the relay up to the largest message, and hosts/c/soak.c, which
-  sends thousands of frames through noise, fades, slips and inversions.
+  sends thousands of frames through noise, fades, slips and inversions. test/leaks.sh runs both
+  under Valgrind, to find leaks and misused memory.

@@ -2,17 +2,8 @@
 # Builds the library for C, and tests it through its callers. It runs in the package's folder.
 set -eu
 
-work=$(mktemp -d)
-trap 'rm -r "$work"' EXIT
-
-stet build --lib c radiolink.stet -o "$work/lib"
-compile() {
-  cc -O2 -Wall -Wextra -Werror -iquote "$work/lib" "hosts/c/$1.c" "$work/lib/libradiolink.a" \
-    -pthread -lm -o "$work/$1"
-}
-compile relay
-compile soak
-compile memory
+. test/callers
+for caller in relay soak memory; do compile "hosts/c/$caller.c" "$caller"; done
 cd "$work"
 
 invert() { LC_ALL=C tr '\144\234' '\234\144'; }
