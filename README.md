@@ -89,13 +89,16 @@ for each bit of a frame, which is about 13 MB at the largest capacity.
 - A message's repair counts are exactly the bits that arrived wrong, and as zero, compared with that
   message's frame.
 - No input makes the library panic, and every push ends. Running out of memory still aborts.
+- The decoder's buffers never grow, and a push takes at most 48 more bytes for each bit of a frame,
+  whatever was heard before. That's in Stet's model of memory, which errs on the high side.
 
 ## What's only tested
 - How much noise and fading is repaired, and how much damage a marker can take. The vectorized
   Viterbi decoder and marker search are compared with plain versions.
 - That the bits on the air are the format above. format.tests compares them with a plain encoder,
   and with frames that were recorded at capacities from 1 to 65,535.
-- That a decoder's memory doesn't grow. hosts/c/memory.c counts it after every push.
+- That a push gives back all that it takes, and the real figure of 12 bytes for each bit.
+  hosts/c/memory.c counts the built library's memory after every push.
 - The C callers. test/hosts.sh runs the relay up to the largest message, and hosts/c/soak.c, which
   sends thousands of frames through noise, fades, slips and inversions. test/leaks.sh runs both
   under Valgrind, to find leaks and misused memory.

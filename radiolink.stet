@@ -6,6 +6,7 @@ pub module
 // A panic would abort the daemon.
 must not panic
 
+import cost
 import ./confidence
 import ./frame
 import ./marker
@@ -75,6 +76,9 @@ export fn Decoder.push(edit self, value: i8) -> Message? {
   claim terminates
   claim @capacity == old @capacity and @heard() == (old self).heard()[1..] + [value]
 
+  // The memory that a push takes depends on the capacity alone, and not on what has been heard.
+  claim cost.memory() <= 48 * period
+
   // Nothing is delivered that failed its checksum, and its repairs are counted exactly.
   claim if result is some(message) {
     packet.carries(frame.likeliest_packet(@heard(), message.polarity), message.bytes)
@@ -128,11 +132,15 @@ export fn Decoder.lock(self) -> Lock {
 fn read_either_way(received: [i8], capacity: Capacity, guess: Polarity) -> Message? {
   require received.size == frame.size(capacity)
 
+  claim cost.memory() <= 48 * received.size
+
   read_message(received, capacity, guess) else read_message(received, capacity, guess.opposite())
 }
 
 fn read_message(received: [i8], capacity: Capacity, polarity: Polarity) -> Message? {
   require received.size == frame.size(capacity)
+
+  claim cost.memory() <= 24 * received.size
 
   bytes = try frame.decode(received, capacity, polarity)
   repairs = frame.count_repairs(received, frame.encode(bytes, capacity), polarity)

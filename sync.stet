@@ -50,6 +50,7 @@ pub fn Sync.is_frame_due(self) -> Bool {
 
 // Moves on by one bit.
 pub fn Sync.advance(edit self, is_sighted: Bool) {
+  claim never allocates
   claim @period == old @period
   claim @was_sighted(0) == is_sighted
   claim every age in 1..2 * @period { @was_sighted(age) == (old self).was_sighted(age - 1) }

@@ -20,6 +20,7 @@ pub fn Window.items(self) -> [Item] { @slots[@oldest..@oldest + @size] }
 
 // Adds an item, and forgets the oldest.
 pub fn Window.push(edit self, item: Item) {
+  claim never allocates
   claim @size == old @size
   claim identical(@items(), (old self).items()[1..] + [item])
 
