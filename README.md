@@ -89,8 +89,9 @@ for each bit of a frame, which is about 13 MB at the largest capacity.
 - A message's repair counts are exactly the bits that arrived wrong, and as zero, compared with that
   message's frame.
 - No input makes the library panic, and every push ends. Running out of memory still aborts.
-- The decoder's buffers never grow, and a push takes at most 48 more bytes for each bit of a frame,
-  whatever was heard before. That's in Stet's model of memory, which errs on the high side.
+- A push changes nothing in the decoder but buffers of a fixed size. It allocates nothing unless a
+  frame is marked or due, and then at most 48 bytes for each bit of a frame, in Stet's model of
+  memory, which errs on the high side.
 
 ## What's only tested
 - How much noise and fading is repaired, and how much damage a marker can take. The vectorized

@@ -77,7 +77,10 @@ export fn Decoder.push(edit self, value: i8) -> Message? {
   claim @capacity == old @capacity and @heard() == (old self).heard()[1..] + [value]
 
   // The memory that a push takes depends on the capacity alone, and not on what has been heard.
-  claim cost.memory() <= 48 * period
+  claim cost.memory() <= if frame.has_marker(@heard()) or was_due { 48 * period } else { 0 }
+
+  // Nothing piles up from one push to the next, since these two fields have fixed sizes.
+  claim identical(self, Decoder { ..old self, recent: @recent, sync: @sync })
 
   // Nothing is delivered that failed its checksum, and its repairs are counted exactly.
   claim if result is some(message) {
