@@ -22,3 +22,13 @@ pub spec fn is_clean(received: [i8], sent: [Bool], polarity: Polarity) -> Bool {
     received[at] != 0 and ((received[at] > 0) == sent[at]) == (polarity is :upright)
   }
 }
+
+// A confidence to measure damage against, such as the one that the radio gives an undamaged bit.
+pub type Strength = Int where 1 <= it <= 127
+
+// How far a value is from favoring the bit with this strength. That's nothing if it's right and at
+// least as strong, `strength` if it's missing, and twice that if it's wrong and just as strong.
+pub spec fn shortfall(value: i8, bit: Bool, polarity: Polarity, strength: Strength) -> Int {
+  support = if bit == (polarity is :upright) { Int(value) } else { -Int(value) }
+  max(strength - support, 0)
+}

@@ -6,7 +6,7 @@
 
 import cost
 import masks
-import ./confidence { agrees }
+import ./confidence { Strength, agrees, shortfall }
 import ./convolution { Register, byte_at, register_at }
 
 part proofs/viterbi
@@ -49,6 +49,18 @@ pub fn decode(received: [i8]) -> List<u8> {
     if is_clean_code(received, data) { result == data }
   }
 
+  claim every data: List<u8> {
+    every strength: Strength {
+      if is_repairable(received, data, strength) { result == data }
+    }
+  }
+
+  prove every data: List<u8> {
+    if is_clean_code(received, data) { is_repairable(received, data, 1) }
+  } by {
+    clean_code_is_undamaged(received, data, received.size / 2)
+  }
+
   trace_back(choose_paths(received))
 }
 
@@ -64,10 +76,34 @@ spec fn fits(first: i8, second: i8, register: Register) -> Bool {
     and agrees(second, convolution.second_output(register), :upright)
 }
 
+// Whether the data's coded bits have less damage than ten missing ones would be. Ten is the code's
+// free distance, so no decoder could promise more.
+pub spec fn is_repairable(received: [i8], data: [u8], strength: Strength) -> Bool {
+  received.size == 16 * (data.size + 1)
+    and damage(received, data, strength, received.size / 2) < 10 * strength
+}
+
+// The total shortfall of the coded bits of the data's first few steps.
+pub spec fn damage(received: [i8], data: [u8], strength: Strength, count: Int) -> Int {
+  claim result >= 0
+
+  if not 0 < count <= min(received.size / 2, 1 << 55) { return 0 }
+  step = count - 1
+  damage(received, data, strength, step)
+    + step_damage(received[2 * step], received[2 * step + 1], register_at(data, step), strength)
+}
+
+spec fn step_damage(first: i8, second: i8, sent: Register, strength: Strength) -> Int {
+  shortfall(first, convolution.first_output(sent), :upright, strength)
+    + shortfall(second, convolution.second_output(sent), :upright, strength)
+}
+
 simd fn choose_paths(received: [i8]) -> List<Choices> {
   claim result.size == received.size / 2
   claim every data: List<u8> {
-    if is_clean_code(received, data) { follows(result, data, result.size) }
+    every strength: Strength {
+      if is_repairable(received, data, strength) { follows(result, data, result.size) }
+    }
   }
 
   var costs: Costs = [unreachable; state_count]
@@ -76,31 +112,33 @@ simd fn choose_paths(received: [i8]) -> List<Choices> {
   var choices = List.filled(received.size / 2, Choices { even: 0, odd: 0 })
   for step in 0..received.size / 2 {
     invariant every data: List<u8> {
-      if is_clean_code(received, data) {
-        is_only_free(costs, state_at(data, step)) and follows(choices, data, step)
+      every strength: Strength {
+        if is_repairable(received, data, strength) {
+          leads(costs, state_at(data, step), strength, damage(received, data, strength, step))
+            and follows(choices, data, step)
+        }
       }
     }
 
     spec before = costs
     choices[step] = advance(edit costs, received[2 * step], received[2 * step + 1])
+    spec advanced = costs
+    if step % 8 == 7 { rebase(edit costs) }
+
     prove every data: List<u8> {
-      if is_clean_code(received, data) {
-        is_only_free(costs, state_at(data, step + 1))
-          and choices[step].state_before(state_at(data, step + 1)) == state_at(data, step)
+      every strength: Strength {
+        if is_repairable(received, data, strength) {
+          leads(
+            costs,
+            state_at(data, step + 1),
+            strength,
+            damage(received, data, strength, step + 1),
+          ) and choices[step].state_before(state_at(data, step + 1)) == state_at(data, step)
+        }
       }
     } by {
-      register_shifts(data, step)
-      clean_step(
-        before,
-        received[2 * step],
-        received[2 * step + 1],
-        costs,
-        choices[step],
-        register_at(data, step),
-      )
+      sent_path_survives(received, data, strength, step, before, advanced, costs, choices[step])
     }
-
-    if step % 8 == 7 { rebase(edit costs) }
   }
 
   choices
@@ -166,9 +204,7 @@ inline fn penalties(value: i8) -> (u16, u16) { (u16(max(i16(value), 0)), u16(max
 
 // Subtracts the lowest cost from all of them, so that they stay small however long the data is.
 inline fn rebase(edit costs: Costs) {
-  claim every state: State {
-    if is_only_free(old costs, state) { is_only_free(costs, state) }
-  }
+  claim is_lowered(old costs, costs)
 
   var lowest = unreachable
   for state in 0..state_count { lowest = min(lowest, costs[state]) }

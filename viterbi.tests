@@ -61,6 +61,11 @@ test "any four wrong bits are repaired" (data: [u8; 3], wrong: [u8; 4]) {
   expect decode(received) == data[..]
 }
 
+test "ten missing bits can be too many, so the proved limit is the best there is" {
+  erased = cleanly_received([0x80]).map(value => min(value, 0))
+  expect erased.count(value => value == 0) == 10 and decode(erased) == [0]
+}
+
 test "a few confident bits outvote many doubtful ones" {
   var received = cleanly_received("namaste")
   for at in 0..received.size by 3 { received[at] /= -50 }

@@ -1,13 +1,51 @@
-// Why clean coded bits are decoded exactly: the path that was sent costs nothing, and any other
-// path has cost something since the step where it left that one.
+// Why lightly damaged coded bits are decoded exactly. A path that leaves the one that was sent
+// differs from it in ten coded bits by the time that they meet again. Each of those costs it
+// `strength` more than it costs the sent path, less that bit's shortfall. So while the shortfalls
+// add up to less than ten times `strength`, the sent path wins at every meeting.
 
 part of viterbi
 
 // The encoder's state before this step.
 spec fn state_at(data: [u8], step: Size) -> State { register_at(data, step) >> 1 }
 
-spec fn is_only_free(costs: Costs, state: State) -> Bool {
-  every other in 0..state_count { (costs[other] == 0) == (other == state) }
+// For two paths that have parted, and whose states now differ in these bits, the fewest coded bits
+// in which they can have differed. The first is for paths that have just met again.
+const distances: [u8; state_count] = [
+  10, 2, 3, 3, 5, 3, 4, 4, 7, 5, 4, 4, 4, 6, 5, 5, 7, 5, 6, 6, 4, 4, 5, 5, 6, 4, 7, 7, 5, 7, 6, 6,
+  8, 8, 7, 5, 7, 7, 6, 4, 5, 5, 4, 6, 6, 6, 7, 5, 7, 7, 6, 4, 8, 8, 7, 7, 6, 6, 7, 7, 7, 7, 6, 6,
+]
+
+spec fn distance(a: State, b: State) -> Int {
+  opaque
+
+  claim 0 <= result <= 10
+  claim if a == b { result == 10 }
+
+  distances[a ^ b]
+}
+
+// How much more a path costs than the sent one, if there has been no damage.
+spec fn margin(other: State, sent: State, strength: Strength) -> Int {
+  opaque
+
+  claim 0 <= result <= 10 * strength
+  claim if other == sent { result == 10 * strength }
+
+  strength * distance(other, sent)
+}
+
+// Whether the sent path, which is in this state, has kept its margins but for the damage so far.
+spec fn leads(costs: Costs, sent: State, strength: Strength, lost: Int) -> Bool {
+  costs[sent] <= lost and every other: State {
+    if other != sent {
+      costs[other] >= costs[sent] + margin(other, sent, strength) - lost
+    }
+  }
+}
+
+spec fn is_lowered(before: Costs, after: Costs) -> Bool {
+  after[0] <= before[0]
+    and every state in 0..state_count { before[state] - after[state] == before[0] - after[0] }
 }
 
 // Whether the first `count` choices lead back along the data's path.
@@ -89,25 +127,153 @@ spec fn are_opposite(a: Register, b: Register) -> Bool {
     and convolution.second_output(a) != convolution.second_output(b)
 }
 
-proof fn clean_step(
+spec fn differing_bits(a: Register, b: Register) -> Int {
+  Int(convolution.first_output(a) != convolution.first_output(b))
+    + Int(convolution.second_output(a) != convolution.second_output(b))
+}
+
+// This is what makes the table right.
+proof fn distance_is_earned(rival: Register, sent: Register) {
+  require rival != sent
+
+  claim distance(rival % 64, sent % 64)
+    <= differing_bits(rival, sent)
+      + if rival / 2 == sent / 2 { 0 } else { distance(rival / 2, sent / 2) }
+
+  difference = rival ^ sent
+  prove differing_bits(rival, sent) == differing_bits(difference, 0) by bits
+  prove (rival % 64) ^ (sent % 64) == difference % 64 by bits
+  prove (rival / 2) ^ (sent / 2) == difference / 2 by bits
+  prove (rival / 2 == sent / 2) == (difference / 2 == 0) and difference != 0 by bits
+  table_is_earned(difference)
+}
+
+proof fn table_is_earned(difference: Register) {
+  require difference != 0
+
+  claim distances[difference % 64]
+    <= differing_bits(difference, 0)
+      + if difference / 2 == 0 { 0 } else { distances[difference / 2] }
+}
+
+proof fn margin_is_earned(rival: Register, sent: Register, strength: Strength) {
+  require rival != sent
+
+  claim margin(rival % 64, sent % 64, strength)
+    <= strength * differing_bits(rival, sent)
+      + if rival / 2 == sent / 2 { 0 } else { margin(rival / 2, sent / 2, strength) }
+
+  distance_is_earned(rival, sent)
+}
+
+proof fn rival_trails(
+  before: Costs,
+  first: i8,
+  second: i8,
+  rival: Register,
+  sent: Register,
+  strength: Strength,
+  lost: Int,
+) {
+  require rival != sent, leads(before, sent / 2, strength, lost)
+
+  claim cost_via(before, first, second, rival)
+    >= cost_via(before, first, second, sent)
+      + margin(rival % 64, sent % 64, strength)
+      - lost
+      - step_damage(first, second, sent, strength)
+
+  margin_is_earned(rival, sent, strength)
+}
+
+proof fn step_keeps_lead(
   before: Costs,
   first: i8,
   second: i8,
   after: Costs,
   choices: Choices,
   sent: Register,
+  strength: Strength,
+  lost: Int,
 ) {
+  spec now_lost = lost + step_damage(first, second, sent, strength)
+
   require is_step(before, first, second, after, choices)
+  require leads(before, sent / 2, strength, lost), now_lost < 10 * strength
 
-  claim if fits(first, second, sent) and is_only_free(before, sent / 2) {
-    is_only_free(after, sent % 64) and choices.state_before(sent % 64) == sent / 2
-  }
+  claim leads(after, sent % 64, strength, now_lost)
+  claim choices.state_before(sent % 64) == sent / 2
 
-  if fits(first, second, sent) and is_only_free(before, sent / 2) {
-    prove every register: Register {
-      if register / 2 == sent / 2 and register != sent { are_opposite(register, sent) }
-    } by bits
+  prove cost_via(before, first, second, sent) <= now_lost
+  prove is_best(before, first, second, after, choices, sent % 64)
+  rival_trails(
+    before,
+    first,
+    second,
+    if sent < 64 { sent + 64 } else { sent - 64 },
+    sent,
+    strength,
+    lost,
+  )
+  prove after[sent % 64] == cost_via(before, first, second, sent)
+  prove every other: State {
+    if other != sent % 64 {
+      after[other] >= after[sent % 64] + margin(other, sent % 64, strength) - now_lost
+    }
+  } by {
+    prove is_best(before, first, second, after, choices, other)
+    rival_trails(before, first, second, other, sent, strength, lost)
+    rival_trails(before, first, second, other + 64, sent, strength, lost)
   }
+}
+
+proof fn sent_path_survives(
+  received: [i8],
+  data: [u8],
+  strength: Strength,
+  step: Size,
+  before: Costs,
+  advanced: Costs,
+  rebased: Costs,
+  choices: Choices,
+) {
+  require step < received.size / 2, received.size <= 1 << 48
+  require is_step(before, received[2 * step], received[2 * step + 1], advanced, choices)
+  require is_lowered(advanced, rebased), is_repairable(received, data, strength)
+  require leads(before, state_at(data, step), strength, damage(received, data, strength, step))
+
+  claim leads(
+    rebased,
+    state_at(data, step + 1),
+    strength,
+    damage(received, data, strength, step + 1),
+  )
+  claim choices.state_before(state_at(data, step + 1)) == state_at(data, step)
+
+  register_shifts(data, step)
+  damage_grows(received, data, strength, step + 1, received.size / 2)
+  step_keeps_lead(
+    before,
+    received[2 * step],
+    received[2 * step + 1],
+    advanced,
+    choices,
+    register_at(data, step),
+    strength,
+    damage(received, data, strength, step),
+  )
+}
+
+proof fn damage_grows(received: [i8], data: [u8], strength: Strength, early: Size, late: Size) {
+  require early <= late <= received.size / 2, received.size <= 1 << 48
+
+  claim damage(received, data, strength, early) <= damage(received, data, strength, late)
+}
+
+proof fn clean_code_is_undamaged(received: [i8], data: [u8], count: Size) {
+  require is_clean_code(received, data), count <= received.size / 2
+
+  claim damage(received, data, 1, count) == 0
 }
 
 proof fn register_shifts(data: [u8], step: Size) {
