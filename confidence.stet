@@ -32,3 +32,31 @@ pub spec fn shortfall(value: i8, bit: Bool, polarity: Polarity, strength: Streng
   support = if bit == (polarity is :upright) { Int(value) } else { -Int(value) }
   max(strength - support, 0)
 }
+
+pub spec fn shortfalls(
+  received: [i8],
+  sent: [Bool],
+  polarity: Polarity,
+  strength: Strength,
+) -> [Int] {
+  claim result.size == min(received.size, sent.size)
+  claim every at in 0..result.size {
+    result[at] == shortfall(received[at], sent[at], polarity, strength)
+  }
+
+  size = min(received.size, sent.size)
+  if size == 0 { return [] }
+  shortfalls(received[..size - 1], sent[..size - 1], polarity, strength)
+    + [shortfall(received[size - 1], sent[size - 1], polarity, strength)]
+}
+
+// Whether the bits' shortfalls add up to less than those of ten missing bits.
+pub spec fn is_lightly_damaged(
+  received: [i8],
+  sent: [Bool],
+  polarity: Polarity,
+  strength: Strength,
+) -> Bool {
+  received.size == sent.size
+    and shortfalls(received, sent, polarity, strength).sum() < 10 * strength
+}

@@ -2,7 +2,7 @@
 // same size.
 
 import cost
-import ./confidence { Polarity, agrees, is_clean }
+import ./confidence { Polarity, Strength, agrees, is_clean, is_lightly_damaged }
 import ./convolution
 import ./interleaver
 import ./marker
@@ -106,5 +106,32 @@ pub proof fn clean_frame_is_read(
   // Each stage of decoding undoes one of encoding.
   interleaver.gather_undoes_spread(coded, received[marker.size..], polarity)
   prove viterbi.is_clean_code(interleaver.gather(received[marker.size..], polarity), packed)
+  prove likeliest_packet(received, polarity) == packed
+}
+
+// A lightly damaged body gives its message, whatever has become of its marker.
+pub proof fn damaged_body_is_read(
+  message: [u8],
+  capacity: Capacity,
+  received: [i8],
+  polarity: Polarity,
+  strength: Strength,
+) {
+  require message.size <= capacity, received.size == size(capacity)
+  require is_lightly_damaged(
+    received[marker.size..],
+    encode(message, capacity)[marker.size..],
+    polarity,
+    strength,
+  )
+
+  claim decode(received, capacity, polarity) is some(bytes) and bytes == message
+
+  packed = packet.pack(message, capacity)
+  coded = convolution.encode(packed)
+  body = received[marker.size..]
+  prove encode(message, capacity)[marker.size..] == interleaver.spread(coded)
+  interleaver.gather_adds_no_damage(coded, body, polarity, strength)
+  viterbi.light_damage_is_repairable(interleaver.gather(body, polarity), packed, strength)
   prove likeliest_packet(received, polarity) == packed
 }

@@ -5,7 +5,9 @@
 // padding would be a long run of equal bits, in which a radio loses its clock and slips.
 
 import cost
-import ./confidence { Polarity, is_clean, negated }
+import ./confidence { Polarity, Strength, is_clean, is_lightly_damaged, negated, shortfalls }
+
+part proofs/interleaver
 
 const row_count = 16
 
@@ -71,8 +73,18 @@ pub proof fn gather_undoes_spread(coded: [Bool], received: [i8], polarity: Polar
   claim is_clean(gather(received, polarity), coded, :upright)
 }
 
-proof fn positions_differ(a: Size, b: Size, column_count: Size) {
-  require a < b < row_count * column_count <= 1 << 56
+pub proof fn gather_adds_no_damage(
+  coded: [Bool],
+  received: [i8],
+  polarity: Polarity,
+  strength: Strength,
+) {
+  require coded.size % row_count == 0
+  require is_lightly_damaged(received, spread(coded), polarity, strength)
 
-  claim air_position(a, column_count) != air_position(b, column_count)
+  claim is_lightly_damaged(gather(received, polarity), coded, :upright, strength)
+
+  gathered = shortfalls(gather(received, polarity), coded, :upright, strength)
+  on_air = shortfalls(received, spread(coded), polarity, strength)
+  gathering_adds_nothing(gathered, on_air, coded.size / row_count)
 }

@@ -6,7 +6,7 @@
 
 import cost
 import masks
-import ./confidence { Strength, agrees, shortfall }
+import ./confidence { Strength, agrees, is_lightly_damaged, shortfall, shortfalls }
 import ./convolution { Register, byte_at, register_at }
 
 part proofs/viterbi

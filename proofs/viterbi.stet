@@ -276,6 +276,41 @@ proof fn clean_code_is_undamaged(received: [i8], data: [u8], count: Size) {
   claim damage(received, data, 1, count) == 0
 }
 
+pub proof fn light_damage_is_repairable(received: [i8], data: [u8], strength: Strength) {
+  require is_lightly_damaged(received, convolution.encode(data), :upright, strength)
+
+  claim is_repairable(received, data, strength)
+
+  coded = convolution.encode(data)
+  damage_is_a_sum(
+    received,
+    data,
+    strength,
+    shortfalls(received, coded, :upright, strength),
+    received.size / 2,
+  )
+}
+
+proof fn damage_is_a_sum(
+  received: [i8],
+  data: [u8],
+  strength: Strength,
+  amounts: [Int],
+  count: Size,
+) {
+  require 2 * count <= received.size, amounts.size == received.size, received.size <= 1 << 48
+  require every step in 0..count {
+    amounts[2 * step] + amounts[2 * step + 1]
+      == step_damage(received[2 * step], received[2 * step + 1], register_at(data, step), strength)
+  }
+
+  claim damage(received, data, strength, count) == amounts[..2 * count].sum()
+
+  if count > 0 {
+    damage_is_a_sum(received, data, strength, amounts, count - 1)
+  }
+}
+
 proof fn register_shifts(data: [u8], step: Size) {
   require step < 1 << 55
 
