@@ -23,6 +23,14 @@ pub spec fn is_clean(received: [i8], sent: [Bool], polarity: Polarity) -> Bool {
   }
 }
 
+// How many of the first `size` bits arrived as their opposites.
+pub spec fn wrong_count(received: [i8], sent: [Bool], polarity: Polarity, size: Int) -> Int {
+  if not 0 < size <= min(received.size, sent.size) { return 0 }
+  heard_one = (received[size - 1] > 0) != (polarity is :inverted)
+  is_wrong = received[size - 1] != 0 and heard_one != sent[size - 1]
+  wrong_count(received, sent, polarity, size - 1) + Int(is_wrong)
+}
+
 // A confidence to measure damage against, such as the one that the radio gives an undamaged bit.
 pub type Strength = Int where 1 <= it <= 127
 

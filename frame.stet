@@ -2,7 +2,7 @@
 // same size.
 
 import cost
-import ./confidence { Polarity, Strength, agrees, is_clean, is_lightly_damaged }
+import ./confidence { Polarity, Strength, agrees, is_clean, is_lightly_damaged, wrong_count }
 import ./convolution
 import ./interleaver
 import ./marker
@@ -62,13 +62,6 @@ pub spec fn Repairs.counts(self, received: [i8], sent: [Bool], polarity: Polarit
   received.size == sent.size
     and @corrected == wrong_count(received, sent, polarity, sent.size)
     and @filled == received.count(value => value == 0)
-}
-
-spec fn wrong_count(received: [i8], sent: [Bool], polarity: Polarity, size: Int) -> Int {
-  if not 0 < size <= min(received.size, sent.size) { return 0 }
-  heard_one = (received[size - 1] > 0) != (polarity is :inverted)
-  is_wrong = received[size - 1] != 0 and heard_one != sent[size - 1]
-  wrong_count(received, sent, polarity, size - 1) + Int(is_wrong)
 }
 
 pub fn count_repairs(received: [i8], sent: [Bool], polarity: Polarity) -> Repairs {

@@ -1,7 +1,9 @@
 // The 64 bits that begin every frame, and how to recognize them through noise.
 
 import masks
-import ./confidence { Polarity, is_clean }
+import ./confidence { Polarity, is_clean, wrong_count }
+
+part proofs/marker
 
 pub const size = 64
 
@@ -15,6 +17,14 @@ pub const bits: List<Bool> = List.filled_by(size, i => (pattern >> i) & 1 == 1)
 // position in a million, whatever its volume, and then only costs a decoding that fails.
 const threshold = 5
 
+// Whether enough of the marker arrived. Up to 12 bits may be wrong, however loudly, and two missing
+// bits count as one wrong one. If none is wrong, 25 are enough.
+pub spec fn is_legible(values: [i8], polarity: Polarity) -> Bool {
+  wrong = wrong_count(values, bits, polarity, size)
+  missing = values.count(value => value == 0)
+  values.size == size and (2 * wrong + missing <= 24 or (wrong == 0 and size - missing >= 25))
+}
+
 // Returns the polarity in which these values are a marker, or none if they aren't one.
 //
 // They're weighed by confidence, which sees through a fade over part of the marker, and also
@@ -26,12 +36,21 @@ pub simd fn recognize(values: [i8]) -> Polarity? {
     if is_clean(values, bits, polarity) { result == polarity }
   }
 
+  claim every polarity: Polarity {
+    if is_legible(values, polarity) { result == polarity }
+  }
+
   ones = masks.bitmask_x64(i => values[i] > 0)
   zeros = masks.bitmask_x64(i => values[i] < 0)
-  prove if is_clean(values, bits, :upright) { ones == pattern and zeros == ~pattern }
-  prove if is_clean(values, bits, :inverted) { ones == ~pattern and zeros == pattern }
   ayes = ((ones & pattern) | (zeros & ~pattern)).count_ones()
   voters = (ones | zeros).count_ones()
+  prove every polarity: Polarity {
+    if is_clean(values, bits, polarity) or is_legible(values, polarity) {
+      verdict(i32(2 * ayes - voters), i32(voters)) == polarity
+    }
+  } by {
+    legible_marker_wins_the_vote(values, ones, zeros, polarity)
+  }
 
   var weight: i16 = 0, energy: i32 = 0
   for i in 0..size {

@@ -33,6 +33,15 @@ test "25 bits are enough when the rest are zero" {
   expect recognize(heard(:inverted, i => if i < 25 { 100 } else { 0 })) == :inverted
 }
 
+test "wrong and missing bits may fall anywhere" (seed: u32, polarity: Polarity) {
+  var rng = random.new(seed), values = heard(polarity, _ => 1)
+  (wrong, missing) = each((12, 0), (6, 12), (0, 39))
+  places = rng.sample(List.filled_by(size, at => at), wrong + missing)
+  for at in places[..wrong] { values[at] *= -127 }
+  for at in places[wrong..] { values[at] = 0 }
+  expect recognize(values) == polarity
+}
+
 test "silence and a steady carrier aren't markers" {
   expect recognize(List.filled(size, each(i8(0), 127, -128))) is none
 }
