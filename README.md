@@ -81,11 +81,16 @@ for each bit of a frame, which is about 13 MB at the largest capacity.
 ## What's proved
 - A clean frame comes back byte for byte, inverted or not, however weak its confidences are and
   whatever the decoder heard before it. That nothing extra comes out with it is only tested.
+- So does a *lightly damaged* one, if its marker is recognized as below. Its body may have any nine
+  bits missing, any four wrong, or a mix in which a wrong bit counts as two, as long as no wrong bit
+  is more confident than a right one. confidence.stet has the general rule, which weighs each bit.
+- A marker is recognized with any 12 bits wrong, however confidently, and two missing bits count as
+  one wrong one. If none is wrong, any 25 are enough.
 - A message is only delivered if its repaired packet passes its checksum. A packet with one damaged
   byte never passes.
 - After a frame is sighted, one damaged frame doesn't end synchronization if the following marker
-  arrives where expected. A frame that's due is delivered if its body can be repaired, even with no
-  marker.
+  arrives where expected. A lightly damaged frame that's due is delivered even with no marker, unless
+  reading it in the wrong polarity also passes the checksum, when that reading may come out instead.
 - A message's repair counts are exactly the bits that arrived wrong, and as zero, compared with that
   message's frame.
 - No input makes the library panic, and every push ends. Running out of memory still aborts.
@@ -94,8 +99,8 @@ for each bit of a frame, which is about 13 MB at the largest capacity.
   memory, which errs on the high side.
 
 ## What's only tested
-- How much noise and fading is repaired, and how much damage a marker can take. The vectorized
-  Viterbi decoder and marker search are compared with plain versions.
+- The repair of heavier damage, such as the fades and noise above, and that noise is seldom taken
+  for a marker. The vectorized Viterbi decoder and marker search are compared with plain versions.
 - That the bits on the air are the format above. format.tests compares them with a plain encoder,
   and with frames that were recorded at capacities from 1 to 65,535.
 - That a push gives back all that it takes, and the real figure of 12 bytes for each bit.

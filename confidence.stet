@@ -1,6 +1,8 @@
 // A received bit's confidence is an i8: above zero for a 1, below zero for a 0, and further from
 // zero the surer the radio is. Zero means that it has no idea.
 
+part proofs/confidence
+
 // Whether the link leaves each bit as it was sent, or turns it into its opposite.
 pub type Polarity = upright | inverted
 
@@ -67,4 +69,30 @@ pub spec fn is_lightly_damaged(
 ) -> Bool {
   received.size == sent.size
     and shortfalls(received, sent, polarity, strength).sum() < 10 * strength
+}
+
+// That covers any nine missing bits, any four wrong ones, or a mix in which a wrong bit counts as
+// two, as long as no wrong bit is stronger than a right one.
+pub proof fn few_errors_are_light(
+  received: [i8],
+  sent: [Bool],
+  polarity: Polarity,
+  strength: Strength,
+) {
+  require received.size == sent.size
+  require every at, value in received {
+    if agrees(value, sent[at], polarity) {
+      Int(value).abs() >= strength
+    } else {
+      Int(value).abs() <= strength
+    }
+  }
+
+  claim if 2 * wrong_count(received, sent, polarity, sent.size)
+        + received.count(value => value == 0)
+      <= 9 {
+    is_lightly_damaged(received, sent, polarity, strength)
+  }
+
+  errors_limit_shortfalls(received, sent, polarity, strength, sent.size)
 }
