@@ -1,6 +1,12 @@
 # Notes
 
 ## Open questions about the spec
+- **Can someone who isn't trusted choose a message's bytes?** Two messages can be crafted so that
+  the end of one's frame and the start of the next are, bit for bit, the frame of a third. All three
+  are then delivered, against rule 1 (proved.tests has an example). The decoder can't refuse the
+  third, since the same bits could be a frame that came after a slip, which rule 4 protects. A cure
+  needs a new format, such as a keyed checksum, and so both ends updated at once. Senders are taken
+  to be trusted, and the format is left as it is.
 - **Does the other end already have a format?** SPEC.md names no code, marker or checksum, and asks
   for a matching encoder, so the format is this library's own. It won't talk to other modems.
 - **How long is a short message?** The caller chooses a capacity for the link, and both ends have to

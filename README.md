@@ -71,7 +71,8 @@ A frame has 16 × capacity + 176 bits, however short its message is.
 A fade that the radio reports as zeros can take 7/16 of a frame's body. With steady noise that flips
 one bit in 18, nearly every frame still arrives. A slip or an inversion in the middle of a frame
 loses that frame, but not the next. The checksum catches accidents, all but about one in four
-billion, and not forgeries.
+billion, and not forgeries: whoever chooses the bytes of two messages in a row can hide a third in
+them.
 
 At a capacity of 160, one server core decodes about 15 million bits a second. Each marker costs up
 to two decodings of a whole frame, so a jammer that sends nothing but markers slows that to about
@@ -80,8 +81,11 @@ for each bit of a frame, which is about 13 MB at the largest capacity.
 
 ## What's proved
 - A clean frame comes back byte for byte, inverted or not, however weak its confidences are and
-  whatever the decoder heard before it. That nothing extra comes out with it is only tested.
-- So does a *lightly damaged* one, if its marker is recognized as below. Its body may have any nine
+  whatever the decoder heard before it.
+- A run of clean frames gives those messages and no others, once each, in order and with no repairs,
+  as long as no stretch that straddles a frame's start passes the checksum too. That ordinary
+  messages meet that condition is only tested, and crafted ones can break it (see NOTES.md).
+- A *lightly damaged* frame comes back too, if its marker is recognized as below. Its body may have any nine
   bits missing, any four wrong, or a mix in which a wrong bit counts as two, as long as no wrong bit
   is more confident than a right one. confidence.stet has the general rule, which weighs each bit.
 - A marker is recognized with any 12 bits wrong, however confidently, and two missing bits count as

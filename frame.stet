@@ -78,6 +78,16 @@ pub fn count_repairs(received: [i8], sent: [Bool], polarity: Polarity) -> Repair
   Repairs { corrected, filled }
 }
 
+pub proof fn clean_bits_need_no_repairs(received: [i8], sent: [Bool], polarity: Polarity) {
+  require is_clean(received, sent, polarity)
+
+  claim every repairs: Repairs {
+    if repairs.counts(received, sent, polarity) { repairs.corrected == 0 and repairs.filled == 0 }
+  }
+
+  prove every count in 0..=sent.size { wrong_count(received, sent, polarity, count) == 0 }
+}
+
 // A clean frame's marker gives its polarity, and its body gives its message.
 pub proof fn clean_frame_is_read(
   message: [u8],

@@ -4,7 +4,7 @@
 import ./confidence { Strength, is_clean, is_lightly_damaged }
 import ./frame
 import ./marker
-import ./radiolink { Decoder, Message, Polarity }
+import ./radiolink { Capacity, Decoder, Message, Polarity }
 
 // One damaged marker doesn't end synchronization if the following marker arrives where expected.
 // The first of the two frames can be anything at all, and so can the second's body.
@@ -138,4 +138,130 @@ pub fn repairs_an_unmarked_frame(
   }
 
   latest
+}
+
+// A run of clean frames gives its messages and no others, once each, in order and with no repairs.
+//
+// That needs one condition: no stretch of a frame's size that straddles two frames, or the first
+// frame and what came before it, passes its checksum. Messages can be crafted to break that, and
+// NOTES.md says why the decoder can't refuse them.
+pub fn receives_a_clean_run(
+  edit decoder: Decoder,
+  messages: [List<u8>],
+  frames: [List<i8>],
+  polarities: [Polarity],
+) -> List<Message> {
+  spec capacity = old decoder.capacity
+
+  proved require frames.size == messages.size and polarities.size == messages.size
+  proved require every number, bytes in messages {
+    bytes.size <= capacity
+      and is_clean(frames[number], frame.encode(bytes, capacity), polarities[number])
+  }
+
+  proved require every number, received in frames {
+    hides_no_frame(
+      if number == 0 { decoder.heard() } else { frames[number - 1] },
+      received,
+      capacity,
+    )
+  }
+
+  claim result.size == messages.size
+  claim every number, message in result { is_intact(message, messages[number], polarities[number]) }
+
+  var delivered = List<Message>()
+  for number, received in frames {
+    invariant decoder.capacity == capacity
+    invariant decoder.heard()
+      == if number == 0 { (old decoder).heard() } else { frames[number - 1] }
+    invariant delivered.size == number
+    invariant every done, message in delivered {
+      is_intact(message, messages[done], polarities[done])
+    }
+
+    delivered.append(
+      receives_a_clean_frame(edit decoder, messages[number], received, polarities[number])
+    )
+  }
+
+  delivered
+}
+
+fn receives_a_clean_frame(
+  edit decoder: Decoder,
+  bytes: [u8],
+  received: [i8],
+  polarity: Polarity,
+) -> List<Message> {
+  proved require bytes.size <= decoder.capacity
+  proved require is_clean(received, frame.encode(bytes, decoder.capacity), polarity)
+  proved require hides_no_frame(decoder.heard(), received, decoder.capacity)
+
+  claim decoder.capacity == old decoder.capacity and decoder.heard() == received
+  claim result.size == 1 and is_intact(result[0], bytes, polarity)
+
+  proof frame.clean_frame_is_read(bytes, decoder.capacity, received, polarity)
+  proof frame.clean_bits_need_no_repairs(received, frame.encode(bytes, decoder.capacity), polarity)
+  var delivered = List<Message>()
+  for at, value in received {
+    invariant decoder.heard() == ((old decoder).heard() + received)[at..at + received.size]
+    invariant if at < received.size {
+      delivered.is_empty()
+    } else {
+      delivered.size == 1 and is_intact(delivered[0], bytes, polarity)
+    }
+
+    if decoder.push(value) is some(message) {
+      prove decoder.heard() == ((old decoder).heard() + received)[at + 1..at + 1 + received.size]
+      prove frame.decode(decoder.heard(), decoder.capacity, message.polarity) is not none
+      prove at + 1 == received.size by {
+        if at + 1 < received.size {
+          straddler_fails(
+            (old decoder).heard(),
+            received,
+            decoder.capacity,
+            at + 1,
+            decoder.heard(),
+            message.polarity,
+          )
+        }
+      }
+
+      delivered.push(message)
+    }
+  }
+
+  delivered
+}
+
+// Whether every stretch that begins in the first frame and ends in the second fails its checksum.
+pub spec fn hides_no_frame(first: [i8], second: [i8], capacity: Capacity) -> Bool {
+  size = frame.size(capacity)
+  first.size == size and second.size == size and every start in 1..size {
+    every polarity: Polarity {
+      frame.decode((first + second)[start..start + size], capacity, polarity) is none
+    }
+  }
+}
+
+pub spec fn is_intact(message: Message, bytes: [u8], polarity: Polarity) -> Bool {
+  message.bytes == bytes
+    and message.polarity == polarity
+    and message.repairs.corrected == 0
+    and message.repairs.filled == 0
+}
+
+proof fn straddler_fails(
+  first: [i8],
+  second: [i8],
+  capacity: Capacity,
+  start: Size,
+  heard: [i8],
+  polarity: Polarity,
+) {
+  require hides_no_frame(first, second, capacity), 0 < start < second.size
+  require heard == (first + second)[start..start + second.size]
+
+  claim frame.decode(heard, capacity, polarity) is none
 }

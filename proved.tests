@@ -1,5 +1,6 @@
 // The proofs would say nothing if no real input could meet their conditions.
 
+import codec
 import random
 import ./channel
 import ./radiolink { Repairs }
@@ -35,4 +36,37 @@ test "so do frames with as much damage as is proved" (seed: u32, polarity: Polar
       polarity,
       repairs: Repairs { corrected, filled: filled + 64 },
     }
+}
+
+test "a run of real frames hides no other, even if they're equal or empty" {
+  messages = ["yak", "yak", "", "", "salt"].map(text => copy text.bytes)
+  polarities: List<Polarity> = [:upright, :upright, :inverted, :inverted, :upright]
+  frames = List.filled_by(5, i => channel.clean(radiolink.encode(messages[i], 4), polarities[i]))
+
+  size = frame.size(4)
+  stream = List.filled(size, i8(0)) + frames.flat_map(values => copy values)
+  for start in 0..stream.size - size {
+    if start % size == 0 { continue }
+    expect Polarity.all.all(way => frame.decode(stream[start..start + size], 4, way) is none)
+  }
+
+  var decoder = Decoder.new(4)
+  delivered = receives_a_clean_run(edit decoder, messages, frames, polarities)
+  expect delivered.map(message => message.bytes) == messages
+}
+
+// This shows that the condition is needed. Every stage of encoding is linear, so these messages
+// came from solving for a third frame at bit 308. See the first question in NOTES.md.
+test "two crafted frames can hide a third, which is delivered between them" {
+  [first, hidden, second] = [
+    "a8a73654e2f809e1d23e7f04be2785e7eb0fd0284ef8151d4de1a6a25a2419b8",
+    "636e40b808010905010109080103002842160bab64d6a58033fee9b29d22912d",
+    "06d01d88974bc08991cb108a51589850cb5dcb84d0fb43538fd4dd3dd4ba0926",
+  ].map(hex => codec.from_hex(hex) else panic("not hex")) else panic("three messages")
+  bits = radiolink.encode(first, 32) + radiolink.encode(second, 32)
+  expect bits[308..308 + frame.size(32)] == radiolink.encode(hidden, 32)
+
+  var decoder = Decoder.new(32)
+  delivered = channel.clean(bits).filter_map(value => decoder.push(value))
+  expect delivered.map(message => message.bytes) == [first, hidden, second]
 }

@@ -92,6 +92,12 @@ export fn Decoder.push(edit self, value: i8) -> Message? {
   claim @was_sighted(0) == (frame.has_marker(@heard()) or result is not none)
   claim every age in 1..2 * period { @was_sighted(age) == (old self).was_sighted(age - 1) }
 
+  // Only a frame that's marked or due is delivered, and just as it was decoded.
+  claim if result is some(message) {
+    (frame.has_marker(@heard()) or was_due)
+      and frame.decode(@heard(), @capacity, message.polarity) == message.bytes
+  }
+
   // A frame that's marked or due is delivered if it can be repaired, in either polarity.
   claim if frame.has_marker(@heard()) or was_due {
     every polarity: Polarity {
