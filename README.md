@@ -112,3 +112,4 @@ for each bit of a frame, which is about 13 MB at the largest capacity.
 - The C callers. test/hosts.sh runs the relay up to the largest message, and hosts/c/soak.c, which
   sends thousands of frames through noise, fades, slips and inversions. test/leaks.sh runs both
   under Valgrind, to find leaks and misused memory.
+- The examples on this page, which test/readme.sh runs as they're shown.
