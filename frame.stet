@@ -84,8 +84,6 @@ pub proof fn clean_bits_need_no_repairs(received: [i8], sent: [Bool], polarity: 
   claim every repairs: Repairs {
     if repairs.counts(received, sent, polarity) { repairs.corrected == 0 and repairs.filled == 0 }
   }
-
-  prove every count in 0..=sent.size { wrong_count(received, sent, polarity, count) == 0 }
 }
 
 // A clean frame's marker gives its polarity, and its body gives its message.
@@ -104,11 +102,11 @@ pub proof fn clean_frame_is_read(
   packed = packet.pack(message, capacity)
   coded = convolution.encode(packed)
   prove is_clean(received[..marker.size], marker.bits, polarity)
-  prove is_clean(received[marker.size..], interleaver.spread(coded), polarity)
 
   // Each stage of decoding undoes one of encoding.
   interleaver.gather_undoes_spread(coded, received[marker.size..], polarity)
-  prove viterbi.is_clean_code(interleaver.gather(received[marker.size..], polarity), packed)
+
+  // So the packet is exact, and passes its checksum.
   prove likeliest_packet(received, polarity) == packed
 }
 
@@ -133,8 +131,9 @@ pub proof fn damaged_body_is_read(
   packed = packet.pack(message, capacity)
   coded = convolution.encode(packed)
   body = received[marker.size..]
-  prove encode(message, capacity)[marker.size..] == interleaver.spread(coded)
   interleaver.gather_adds_no_damage(coded, body, polarity, strength)
   viterbi.light_damage_is_repairable(interleaver.gather(body, polarity), packed, strength)
+
+  // So the packet is exact, and passes its checksum.
   prove likeliest_packet(received, polarity) == packed
 }

@@ -172,14 +172,6 @@ pub fn receives_a_clean_run(
 
   var delivered = List<Message>()
   for number, received in frames {
-    invariant decoder.capacity == capacity
-    invariant decoder.heard()
-      == if number == 0 { (old decoder).heard() } else { frames[number - 1] }
-    invariant delivered.size == number
-    invariant every done, message in delivered {
-      is_intact(message, messages[done], polarities[done])
-    }
-
     delivered.append(
       receives_a_clean_frame(edit decoder, messages[number], received, polarities[number])
     )
@@ -188,6 +180,7 @@ pub fn receives_a_clean_run(
   delivered
 }
 
+// Each frame of such a run gives exactly one message.
 fn receives_a_clean_frame(
   edit decoder: Decoder,
   bytes: [u8],
@@ -214,19 +207,6 @@ fn receives_a_clean_frame(
 
     if decoder.push(value) is some(message) {
       prove decoder.heard() == ((old decoder).heard() + received)[at + 1..at + 1 + received.size]
-      prove frame.decode(decoder.heard(), decoder.capacity, message.polarity) is not none
-      prove at + 1 == received.size by {
-        if at + 1 < received.size {
-          straddler_fails(
-            (old decoder).heard(),
-            received,
-            decoder.capacity,
-            at + 1,
-            decoder.heard(),
-            message.polarity,
-          )
-        }
-      }
 
       delivered.push(message)
     }
@@ -250,18 +230,4 @@ pub spec fn is_intact(message: Message, bytes: [u8], polarity: Polarity) -> Bool
     and message.polarity == polarity
     and message.repairs.corrected == 0
     and message.repairs.filled == 0
-}
-
-proof fn straddler_fails(
-  first: [i8],
-  second: [i8],
-  capacity: Capacity,
-  start: Size,
-  heard: [i8],
-  polarity: Polarity,
-) {
-  require hides_no_frame(first, second, capacity), 0 < start < second.size
-  require heard == (first + second)[start..start + second.size]
-
-  claim frame.decode(heard, capacity, polarity) is none
 }

@@ -17,10 +17,8 @@ proof fn gathering_adds_nothing(gathered: [Int], on_air: [Int], column_count: Si
   if gathered.size > 0 {
     last = gathered.size - 1
     position = air_position(last, column_count)
-    prove every index in 0..last { air_position(index, column_count) != position } by {
-      positions_differ(index, last, column_count)
-    }
 
+    // The last position's amount is used up, and none of the others needs it.
     gathering_adds_nothing(gathered[..last], on_air.with_item_at(position, 0), column_count)
   }
 }

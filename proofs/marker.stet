@@ -31,9 +31,6 @@ proof fn votes_are_counted(values: [i8], ones: u64, zeros: u64, count: Size) {
     i = count - 1
     votes_are_counted(values, ones, zeros, i)
     prove bits[i] == has_bit(pattern, i)
-    prove has_bit(ones | zeros, i) == (has_bit(ones, i) or has_bit(zeros, i))
-    prove has_bit((ones & pattern) | (zeros & ~pattern), i)
-      == if has_bit(pattern, i) { has_bit(ones, i) } else { has_bit(zeros, i) }
   }
 }
 

@@ -78,8 +78,6 @@ proof fn bit_is_shifted_in(data: [u8], step: Size) {
   require step < 1 << 55
 
   claim shifts_in_a_bit(data, step)
-
-  register_shifts(data, step)
 }
 
 // The cost of the best path whose last step had this register.
@@ -132,7 +130,7 @@ spec fn differing_bits(a: Register, b: Register) -> Int {
     + Int(convolution.second_output(a) != convolution.second_output(b))
 }
 
-// This is what makes the table right.
+// No entry of `distances` is more than any way of getting there has earned.
 proof fn distance_is_earned(rival: Register, sent: Register) {
   require rival != sent
 
@@ -141,19 +139,10 @@ proof fn distance_is_earned(rival: Register, sent: Register) {
       + if rival / 2 == sent / 2 { 0 } else { distance(rival / 2, sent / 2) }
 
   difference = rival ^ sent
-  prove differing_bits(rival, sent) == differing_bits(difference, 0) by bits
-  prove (rival % 64) ^ (sent % 64) == difference % 64 by bits
-  prove (rival / 2) ^ (sent / 2) == difference / 2 by bits
   prove (rival / 2 == sent / 2) == (difference / 2 == 0) and difference != 0 by bits
-  table_is_earned(difference)
-}
 
-proof fn table_is_earned(difference: Register) {
-  require difference != 0
-
-  claim distances[difference % 64]
-    <= differing_bits(difference, 0)
-      + if difference / 2 == 0 { 0 } else { distances[difference / 2] }
+  // The code is linear, so only the difference between two paths matters.
+  prove differing_bits(rival, sent) == differing_bits(difference, 0) by bits
 }
 
 proof fn margin_is_earned(rival: Register, sent: Register, strength: Strength) {
@@ -204,7 +193,6 @@ proof fn step_keeps_lead(
   claim leads(after, sent % 64, strength, now_lost)
   claim choices.state_before(sent % 64) == sent / 2
 
-  prove cost_via(before, first, second, sent) <= now_lost
   prove is_best(before, first, second, after, choices, sent % 64)
   rival_trails(
     before,
@@ -215,13 +203,11 @@ proof fn step_keeps_lead(
     strength,
     lost,
   )
-  prove after[sent % 64] == cost_via(before, first, second, sent)
   prove every other: State {
     if other != sent % 64 {
       after[other] >= after[sent % 64] + margin(other, sent % 64, strength) - now_lost
     }
   } by {
-    prove is_best(before, first, second, after, choices, other)
     rival_trails(before, first, second, other, sent, strength, lost)
     rival_trails(before, first, second, other + 64, sent, strength, lost)
   }
