@@ -36,5 +36,6 @@
   two frames' time. That never hides a real frame.
 - A frame that can't be repaired is dropped without a report.
 - Repair counts include the marker. If the signal inverts between a marker and its body, the message
-  has the body's polarity, and the marker's bits count as corrected.
+  has the body's polarity, and the marker's bits count as corrected. Bits that were sent before the
+  decoder began count as filled.
 - A message may be empty, and may hold any bytes. One that's too long is refused, not split.

@@ -97,6 +97,8 @@ for each bit of a frame, which is about 13 MB at the largest capacity.
   reading it in the wrong polarity also passes the checksum, when that reading may come out instead.
 - A message's repair counts are exactly the bits that arrived wrong, and as zero, compared with that
   message's frame.
+- Every capacity from 1 to 65,535 is accepted, with any message that fits, and nothing else is.
+  `frame_size` is the number of bits that `encode` gives.
 - No input makes the library panic, and every push ends. Running out of memory still aborts.
 - A push changes nothing in the decoder but buffers of a fixed size. It allocates nothing unless a
   frame is marked or due, and then at most 48 bytes for each bit of a frame, in Stet's model of

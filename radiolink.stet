@@ -32,12 +32,18 @@ fn checked_capacity(capacity: Int) -> Capacity fails Problem {
 }
 
 // Returns the number of bits in each of a link's frames.
-export fn frame_size(capacity: Int) -> Int fails Problem { frame.size(checked_capacity(capacity)) }
+export fn frame_size(capacity: Int) -> Int fails Problem {
+  claim succeeds == (1 <= capacity <= 65_535)
+  claim if succeeds { result == 16 * capacity + 176 }
+
+  frame.size(checked_capacity(capacity))
+}
 
 // Returns the bits to send for a message, in order. Frames may follow each other with no gap.
 export fn encode(message: [u8], capacity: Int) -> List<Bool> fails Problem {
   claim succeeds == (1 <= capacity <= 65_535 and message.size <= capacity)
   claim if succeeds { result == frame.encode(message, capacity) }
+  claim if succeeds { result.size == 16 * capacity + 176 }
 
   room = checked_capacity(capacity)
   if message.size > room { fail :message_too_long }
@@ -61,6 +67,7 @@ pub spec fn Decoder.was_sighted(self, age: Int) -> Bool { @sync.was_sighted(age)
 export fn Decoder.new(capacity: Int) -> Decoder fails Problem {
   claim fails == not 1 <= capacity <= 65_535
   claim if succeeds { result.capacity == capacity and result.lock() is :searching }
+  claim if succeeds { result.heard().all(value => value == 0) }
 
   room = checked_capacity(capacity)
   size = frame.size(room)

@@ -66,6 +66,12 @@ test "the repair counts are the damage that was done" (seed: u32, polarity: Pola
     == [Repairs { corrected, filled: 9 - corrected }]
 }
 
+test "bits that were sent before the decoder began count as filled" {
+  missed = each(1, 20, 39)
+  expect messages_in(sent("late")[missed..]).map(message => message.repairs)
+    == [Repairs { corrected: 0, filled: missed }]
+}
+
 test "frames are found again after a slip" {
   var rng = random.new(4), slipped = sent("lost")
   slip = each(-100, -2, -1, 1, 2, 100, frame_bits)
