@@ -31,7 +31,6 @@
   aren't sighted end synchronization. The lock changes as a frame ends, and not at its marker.
 - A frame with an unrecognizable marker is lost unless one was sighted exactly one or two frames
   before it. So the first frame after a slip, or after a gap, needs its marker.
-- A marker is recognized with up to 12 of its 64 bits wrong, or with 25 right and the rest zero.
 - Noise looks like a marker about once in a million bits, and the decoder then reports a lock for
   two frames' time. That never hides a real frame.
 - A frame that can't be repaired is dropped without a report.

@@ -76,25 +76,30 @@ them.
 
 At a capacity of 160, one server core decodes about 15 million bits a second. Each marker costs up
 to two decodings of a whole frame, so a jammer that sends nothing but markers slows that to about
-350,000, and at the largest capacity to about 2,500. A decoder takes at most 12 bytes
-for each bit of a frame, which is about 13 MB at the largest capacity.
+350,000, and at the largest capacity to about 2,500. A decoder takes at most 12 bytes for each bit
+of a frame, which is about 13 MB at the largest capacity.
 
 ## What's proved
+The proofs are about the Stet source, and take a frame to be what `encode` gives. They trust the
+compiler, and a C caller that keeps to the header. proved.stet has the rules that span many pushes.
+
 - A clean frame comes back byte for byte, inverted or not, however weak its confidences are and
   whatever the decoder heard before it.
 - A run of clean frames gives those messages and no others, once each, in order and with no repairs,
   as long as no stretch that straddles a frame's start passes the checksum too. That ordinary
   messages meet that condition is only tested, and crafted ones can break it (see NOTES.md).
-- A *lightly damaged* frame comes back too, if its marker is recognized as below. Its body may have any nine
-  bits missing, any four wrong, or a mix in which a wrong bit counts as two, as long as no wrong bit
-  is more confident than a right one. confidence.stet has the general rule, which weighs each bit.
-- A marker is recognized with any 12 bits wrong, however confidently, and two missing bits count as
-  one wrong one. If none is wrong, any 25 are enough.
+- A *legible* marker is recognized. It may have any 12 bits wrong, however confidently, and two
+  missing bits count as one wrong one. If none is wrong, any 25 are enough.
+- A frame with a legible marker and a *lightly damaged* body comes back as a clean one does. The body
+  may have any nine bits missing, any four wrong, or a mix in which a wrong bit counts as two, as
+  long as no wrong bit is more confident than any right one. confidence.stet has the general rule,
+  which weighs each bit.
 - A message is only delivered if its repaired packet passes its checksum. A packet with one damaged
   byte never passes.
-- After a frame is sighted, one damaged frame doesn't end synchronization if the following marker
-  arrives where expected. A lightly damaged frame that's due is delivered even with no marker, unless
-  reading it in the wrong polarity also passes the checksum, when that reading may come out instead.
+- After a frame is sighted, one damaged frame doesn't end synchronization if the following marker is
+  legible and arrives where expected. A frame that's due needs no marker if its body is lightly
+  damaged. But if the body also passes its checksum in the wrong polarity, that reading may come out
+  instead. That it doesn't is only tested.
 - A message's repair counts are exactly the bits that arrived wrong, and as zero, compared with that
   message's frame.
 - Every capacity from 1 to 65,535 is accepted, with any message that fits, and nothing else is.

@@ -207,7 +207,6 @@ fn receives_a_clean_frame(
 
     if decoder.push(value) is some(message) {
       prove decoder.heard() == ((old decoder).heard() + received)[at + 1..at + 1 + received.size]
-
       delivered.push(message)
     }
   }
