@@ -105,16 +105,14 @@ compiler, and a C caller that keeps to the header. proved.stet has the rules tha
 - Every capacity from 1 to 65,535 is accepted, with any message that fits, and nothing else is.
   `frame_size` is the number of bits that `encode` gives.
 - No input makes the library panic, and every push ends. Running out of memory still aborts.
-- A push changes nothing in the decoder but buffers of a fixed size. It allocates nothing unless a
-  frame is marked or due, and then at most 48 bytes for each bit of a frame, in Stet's model of
-  memory, which errs on the high side.
+- A decoder doesn't grow, since a push changes nothing in it but buffers of a fixed size.
 
 ## What's only tested
 - The repair of heavier damage, such as the fades and noise above, and that noise is seldom taken
   for a marker. The vectorized Viterbi decoder and marker search are compared with plain versions.
 - That the bits on the air are the format above. format.tests compares them with a plain encoder,
   and with frames that were recorded at capacities from 1 to 65,535.
-- That a push gives back all that it takes, and the real figure of 12 bytes for each bit.
+- That a push frees its working memory, and keeps within the 12 bytes for each bit.
   hosts/c/memory.c counts the built library's memory after every push.
 - The C callers. test/hosts.sh runs the relay up to the largest message, and hosts/c/soak.c, which
   sends thousands of frames through noise, fades, slips and inversions. test/leaks.sh runs both

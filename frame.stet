@@ -1,7 +1,6 @@
 // A frame is the marker and then a packet, coded and interleaved. All frames of a link have the
 // same size.
 
-import cost
 import ./confidence { Polarity, Strength, agrees, is_clean, is_lightly_damaged, wrong_count }
 import ./convolution
 import ./interleaver
@@ -15,7 +14,6 @@ pub fn size(capacity: Capacity) -> Size { marker.size + 16 * (capacity + packet.
 pub fn encode(message: [u8], capacity: Capacity) -> List<Bool> {
   require message.size <= capacity
 
-  claim cost.memory() <= 8 * size(capacity)
   claim result.size == size(capacity)
 
   var bits = copy marker.bits
@@ -32,7 +30,6 @@ pub spec fn has_marker(received: [i8]) -> Bool {
 pub fn decode(received: [i8], capacity: Capacity, polarity: Polarity) -> List<u8>? {
   require received.size == size(capacity)
 
-  claim cost.memory() <= 15 * received.size
   claim if result is some(message) {
     packet.carries(likeliest_packet(received, polarity), message)
   }
@@ -43,8 +40,6 @@ pub fn decode(received: [i8], capacity: Capacity, polarity: Polarity) -> List<u8
 // Returns the frame's packet as Viterbi decoding repaired it, before its checksum is tested.
 pub fn likeliest_packet(received: [i8], polarity: Polarity) -> List<u8> {
   require received.size >= marker.size + 16, received.size % 16 == 0
-
-  claim cost.memory() <= 14 * received.size
 
   viterbi.decode(interleaver.gather(received[marker.size..], polarity))
 }

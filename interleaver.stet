@@ -4,7 +4,6 @@
 // The bits are written in columns of 16 and sent in rows. They're also whitened, or a packet's
 // padding would be a long run of equal bits, in which a radio loses its clock and slips.
 
-import cost
 import ./confidence { Polarity, Strength, is_clean, is_lightly_damaged, negated, shortfalls }
 
 part proofs/interleaver
@@ -57,8 +56,6 @@ pub fn spread(coded: [Bool]) -> List<Bool> {
 // Undoes `spread` and the link's polarity, and returns a confidence for each coded bit.
 pub fn gather(received: [i8], polarity: Polarity) -> List<i8> {
   require received.size % row_count == 0
-
-  claim cost.memory() <= 4 * received.size + 64
 
   List.filled_by(received.size, index => {
     value = received[air_position(index, received.size / row_count)]

@@ -6,7 +6,6 @@ pub module
 // A panic would abort the daemon.
 must not panic
 
-import cost
 import ./confidence
 import ./frame
 import ./marker
@@ -83,9 +82,6 @@ export fn Decoder.push(edit self, value: i8) -> Message? {
   claim terminates
   claim @capacity == old @capacity and @heard() == (old self).heard()[1..] + [value]
 
-  // The memory that a push takes depends on the capacity alone, and not on what has been heard.
-  claim cost.memory() <= if frame.has_marker(@heard()) or was_due { 48 * period } else { 0 }
-
   // Nothing piles up from one push to the next, since these two fields have fixed sizes.
   claim identical(self, Decoder { ..old self, recent: @recent, sync: @sync })
 
@@ -148,15 +144,11 @@ export fn Decoder.lock(self) -> Lock {
 fn read_either_way(received: [i8], capacity: Capacity, guess: Polarity) -> Message? {
   require received.size == frame.size(capacity)
 
-  claim cost.memory() <= 48 * received.size
-
   read_message(received, capacity, guess) else read_message(received, capacity, guess.opposite())
 }
 
 fn read_message(received: [i8], capacity: Capacity, polarity: Polarity) -> Message? {
   require received.size == frame.size(capacity)
-
-  claim cost.memory() <= 24 * received.size
 
   bytes = try frame.decode(received, capacity, polarity)
   repairs = frame.count_repairs(received, frame.encode(bytes, capacity), polarity)

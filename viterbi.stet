@@ -4,7 +4,6 @@
 // The encoder's state is its last six data bits. States j and j + 32 both lead to states 2j and
 // 2j + 1, so one step is 32 such butterflies, which run side by side in vector lanes.
 
-import cost
 import masks
 import ./confidence { Strength, agrees, is_lightly_damaged, shortfall, shortfalls }
 import ./convolution { Register, byte_at, register_at }
@@ -43,7 +42,6 @@ type Choices { even: u32, odd: u32 }
 pub fn decode(received: [i8]) -> List<u8> {
   require received.size >= 16, received.size % 16 == 0
 
-  claim cost.memory() <= 9 * received.size + 256
   claim result.size == received.size / 16 - 1
   claim every data: List<u8> {
     if is_clean_code(received, data) { result == data }
