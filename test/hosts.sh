@@ -20,6 +20,9 @@ echo "A fade is repaired and counted."
 { head -c 200 air; head -c 150 /dev/zero; tail -c +351 air; } | ./relay receive 32 2> log | cmp - lines
 test "$(head -n 1 log)" = "  upright, 0 bits corrected, 150 filled"
 
+echo "The last message comes back even if a slip took a bit from its frame."
+{ head -c 2060 air; tail -c 3 air; } | ./relay receive 32 2> log | cmp - lines
+
 echo "The largest message comes back, and one more byte is refused."
 { seq 20000 | tr '\n' ' ' | head -c 65535; echo; } > largest
 ./relay send 65535 < largest | invert | ./relay receive 65535 2> log | cmp - largest
