@@ -23,6 +23,21 @@ test "$(head -n 1 log)" = "  upright, 0 bits corrected, 150 filled"
 echo "The last message comes back even if a slip took a bit from its frame."
 { head -c 2060 air; tail -c 3 air; } | ./relay receive 32 2> log | cmp - lines
 
+echo "Wherever the input ends, the relay delivers what it would if silence had followed."
+printf 'a\nb\n' | ./relay send 1 > pair
+head -c 1000 /dev/zero > silence
+for size in $(seq 0 384); do
+  head -c "$size" pair | ./relay receive 1 > ended 2>&1
+  head -c "$size" pair | cat - silence | ./relay receive 1 > faded 2>&1
+  cmp ended faded
+
+  # A frame has 192 bits, and a fade can take 56 of its body's.
+  missing=$((384 - size))
+  if [ "$missing" -le 56 ]; then
+    printf '%s\n  upright, 0 bits corrected, %d filled\n' a 0 b "$missing" | cmp - ended
+  fi
+done
+
 echo "The largest message comes back, and one more byte is refused."
 { seq 20000 | tr '\n' ' ' | head -c 65535; echo; } > largest
 ./relay send 65535 < largest | invert | ./relay receive 65535 2> log | cmp - largest
