@@ -26,7 +26,8 @@
 
 ## Other rules
 - A message comes out with the push that completes its frame. If a slip has shortened the last frame
-  of a transmission, that takes a few more pushes, and zeros will do.
+  of a transmission, that takes a few more pushes, and zeros will do. The relay takes the end of its
+  input for silence.
 - A frame is *sighted* if its marker is recognized or its checksum passes. Two frames in a row that
   aren't sighted end synchronization. The lock changes as a frame ends, and not at its marker.
 - A frame with an unrecognizable marker is lost unless one was sighted exactly one or two frames

@@ -52,17 +52,22 @@ static void print_message(const radiolink_Message *message) {
           message->repairs.corrected, message->repairs.filled);
 }
 
+static void hear(radiolink_Decoder *decoder, int8_t confidence) {
+  radiolink_MessageOrNone message = radiolink_Decoder_push(decoder, confidence);
+  if (!message.is_some) return;
+  print_message(&message.value);
+  radiolink_drop_Message(&message.value);
+}
+
 static int receive_messages(int64_t capacity) {
   radiolink_DecoderOrProblem made = radiolink_Decoder_new(capacity);
   if (made.kind == radiolink_DecoderOrProblem_failed) return usage();
 
   radiolink_Decoder *decoder = &made.ok;
-  for (int byte; (byte = getchar()) != EOF;) {
-    radiolink_MessageOrNone message = radiolink_Decoder_push(decoder, (int8_t)byte);
-    if (!message.is_some) continue;
-    print_message(&message.value);
-    radiolink_drop_Message(&message.value);
-  }
+  for (int byte; (byte = getchar()) != EOF;) hear(decoder, (int8_t)byte);
+
+  // A frame that a slip or the end of the input cut short is still waiting for its last bits.
+  for (int64_t left = radiolink_frame_size(capacity).ok; left > 0; left--) hear(decoder, 0);
 
   radiolink_drop_Decoder(decoder);
   return EXIT_SUCCESS;
