@@ -55,6 +55,14 @@ for mode in send receive; do
   done
 done
 
+# Gives a file's contents over and over, as a radio that never stops would.
+forever() { while cat "$1"; do :; done 2> /dev/null; }
+
+echo "A relay whose disk is full stops, and doesn't go on dropping messages."
+status=0
+forever pair | timeout 20 ./relay receive 1 > /dev/full 2> log || status=$?
+test "$status" = 1
+
 echo "Thousands of frames cross a link with noise, fades, slips and inversions."
 ./soak
 
