@@ -58,10 +58,25 @@ done
 # Gives a file's contents over and over, as a radio that never stops would.
 forever() { while cat "$1"; do :; done 2> /dev/null; }
 
-echo "A relay whose disk is full stops, and doesn't go on dropping messages."
-status=0
-forever pair | timeout 20 ./relay receive 1 > /dev/full 2> log || status=$?
-test "$status" = 1
+# Runs the relay in one mode, and keeps its exit status and the start of its log.
+try_relay() {
+  status=0
+  timeout 20 ./relay "$1" 1 2> log || status=$?
+  echo "$status $(head -n 2 log)" > outcome
+}
+
+echo "The relay stops as soon as its input or its output fails, however much is still to come."
+printf 'a\n' > send.in
+cp pair receive.in
+echo "1 relay: input or output failed" > failed
+for mode in send receive; do
+  forever "$mode.in" | try_relay "$mode" > /dev/full
+  diff failed outcome
+  forever "$mode.in" | try_relay "$mode" >&-
+  diff failed outcome
+  try_relay "$mode" < .
+  diff failed outcome
+done
 
 echo "Thousands of frames cross a link with noise, fades, slips and inversions."
 ./soak
