@@ -38,4 +38,6 @@
 - Repair counts include the marker. If the signal inverts between a marker and its body, the message
   has the body's polarity, and the marker's bits count as corrected. Bits that were sent before the
   decoder began count as filled.
-- A message may be empty, and may hold any bytes. One that's too long is refused, not split.
+- A message may be empty, and may hold any bytes. One that's too long is refused, not split. The
+  relay prints the bytes as they are, so a message that holds a newline looks like two.
+- The relay stops, and exits with 1, as soon as its input or its output fails.

@@ -18,13 +18,17 @@ static int usage(void) {
   return USAGE_ERROR;
 }
 
+// A radio's stream never ends, so a failure can't wait until then to be reported.
+static bool has_failed(void) { return ferror(stdin) || ferror(stdout); }
+
 static int send_lines(int64_t capacity) {
   if (radiolink_frame_size(capacity).kind == radiolink_IntOrProblem_failed) return usage();
 
   int status = EXIT_SUCCESS;
   char *line = NULL;
   size_t room = 0;
-  for (ssize_t size; (size = getline(&line, &room, stdin)) > 0;) {
+  for (ssize_t size; !has_failed() && (size = getline(&line, &room, stdin)) > 0;) {
+    if (ferror(stdin)) break;  // This is only part of a line.
     if (line[size - 1] == '\n') size--;
     radiolink_Bytes message = {(const uint8_t *)line, (size_t)size};
     radiolink_BoolListOrProblem bits = radiolink_encode(message, capacity);
@@ -47,6 +51,7 @@ static void print_message(const radiolink_Message *message) {
   if (message->bytes.size > 0) fwrite(message->bytes.data, 1, message->bytes.size, stdout);
   putchar('\n');
   fflush(stdout);
+  if (ferror(stdout)) return;
   fprintf(stderr, "  %s, %" PRId64 " bits corrected, %" PRId64 " filled\n",
           message->polarity == radiolink_Polarity_inverted ? "inverted" : "upright",
           message->repairs.corrected, message->repairs.filled);
@@ -64,7 +69,7 @@ static int receive_messages(int64_t capacity) {
   if (made.kind == radiolink_DecoderOrProblem_failed) return usage();
 
   radiolink_Decoder *decoder = &made.ok;
-  for (int byte; (byte = getchar()) != EOF;) hear(decoder, (int8_t)byte);
+  for (int byte; !has_failed() && (byte = getchar()) != EOF;) hear(decoder, (int8_t)byte);
 
   // A frame that a slip or the end of the input cut short is still waiting for its last bits.
   for (int64_t left = radiolink_frame_size(capacity).ok; left > 0; left--) hear(decoder, 0);
@@ -84,7 +89,8 @@ int main(int argc, char **argv) {
   else if (strcmp(argv[1], "receive") == 0) status = receive_messages(capacity);
   else return usage();
 
-  if (ferror(stdin) || ferror(stdout)) {
+  // If getline runs out of memory, it stops short of the end without marking an error.
+  if (status != USAGE_ERROR && (has_failed() || !feof(stdin))) {
     fputs("relay: input or output failed\n", stderr);
     return EXIT_FAILURE;
   }
