@@ -129,6 +129,28 @@ test "a frame with a damaged marker is delivered when it's due, even if the sign
   expect texts_in(unmarked("b", turned) + sent("c")) == ["c"]
 }
 
+// An inverted code is almost another message's. These two frames, one of them inverted, differ in
+// only 66 bits of their bodies, and the radio is made to be unsure of just those.
+test "an unmarked frame isn't taken for a look-alike of the other polarity" {
+  polarity = each(Polarity.all)
+  bytes = List.filled(1023, u8('A')) + [4]
+  bits = encode(bytes, 1024)
+  look_alike = encode(List.filled(1023, u8(0xbe)), 1024)
+
+  var values = channel.clean(bits, polarity)
+  for at in 64..values.size {
+    values[at] = values[at].sign() * if bits[at] == look_alike[at] { 1 } else { 127 }
+  }
+
+  values[..64].fill(0)
+
+  var decoder = Decoder.new(1024)
+  expect decoder.push_all(channel.clean(encode("", 1024))).size == 1
+  [message] = decoder.push_all(values) else panic("one message")
+  expect message.polarity == polarity and message.repairs == Repairs { corrected: 0, filled: 64 }
+  expect message.bytes == bytes
+}
+
 test "a marker alone is enough to say when the next frame is due" {
   expect texts_in(bodiless() + unmarked("a")) == ["a"]
 }
