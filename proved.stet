@@ -1,7 +1,7 @@
 // Rules that span many calls. Each function here makes the real calls, and is proved for all
 // inputs.
 
-import ./confidence { Strength, is_clean, is_lightly_damaged }
+import ./confidence { Strength, is_clean, is_lightly_damaged, wrong_count }
 import ./frame
 import ./marker
 import ./radiolink { Capacity, Decoder, Message, Polarity }
@@ -98,8 +98,8 @@ pub fn repairs_a_damaged_frame(
   latest
 }
 
-// A frame that's due needs no marker at all. With nothing to show its polarity, the decoder may try
-// the wrong one first, so that reading has to fail its checksum for this message to be the one.
+// A frame that's due needs no marker at all. With nothing to show its polarity, another message
+// can only come out if that passes its checksum too, and fits what was heard at least as well.
 pub fn repairs_an_unmarked_frame(
   edit decoder: Decoder,
   bytes: [u8],
@@ -123,6 +123,10 @@ pub fn repairs_an_unmarked_frame(
     result is some(message) and message.bytes == bytes and message.polarity == polarity
   }
 
+  claim if result is some(message) and not frame.has_marker(received) {
+    message.repairs.corrected <= wrong_count(received, sent, polarity, sent.size)
+  }
+
   proof frame.damaged_body_is_read(bytes, decoder.capacity, received, polarity, strength)
   var latest: Message? = none
   for at, value in received {
@@ -132,6 +136,8 @@ pub fn repairs_an_unmarked_frame(
     } else {
       latest is some(message)
         and frame.decode(received, decoder.capacity, message.polarity) == message.bytes
+        and (frame.has_marker(received)
+          or message.repairs.corrected <= wrong_count(received, sent, polarity, sent.size))
     }
 
     latest = decoder.push(value)

@@ -114,6 +114,17 @@ export fn Decoder.push(edit self, value: i8) -> Message? {
     result is some(message) and message.bytes == bytes and message.polarity == polarity
   }
 
+  // With no marker to go by, no other reading needs fewer corrections than the one that's
+  // delivered.
+  claim if result is some(message) and not frame.has_marker(@heard()) {
+    every polarity: Polarity {
+      if frame.decode(@heard(), @capacity, polarity) is some(bytes) {
+        message.repairs.corrected
+          <= confidence.wrong_count(@heard(), frame.encode(bytes, @capacity), polarity, period)
+      }
+    }
+  }
+
   @recent.push(value)
   received = @recent.items()
 
