@@ -35,6 +35,8 @@
 - Noise looks like a marker about once in a million bits, and the decoder then reports a lock for
   two frames' time. That never hides a real frame.
 - A frame that can't be repaired is dropped without a report.
+- If a body passes its checksum in both polarities, its marker decides. With no marker, the reading
+  that needs fewer corrections is delivered, or on a tie the upright one.
 - Repair counts include the marker. If the signal inverts between a marker and its body, the message
   has the body's polarity, and the marker's bits count as corrected. Bits that were sent before the
   decoder began count as filled.

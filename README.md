@@ -100,9 +100,10 @@ compiler, and a C caller that keeps to the header. proved.stet has the rules tha
 - A message is only delivered if its repaired packet passes its checksum. A packet with one damaged
   byte never passes.
 - After a frame is sighted, one damaged frame doesn't end synchronization if the following marker is
-  legible and arrives where expected. A frame that's due needs no marker if its body is lightly
-  damaged. But if the body also passes its checksum in the wrong polarity, that reading may come out
-  instead. That it doesn't is only tested.
+  legible and arrives where expected.
+- A frame that's due needs no marker if its body is lightly damaged. Another message can only come
+  out instead if the body also passes its checksum in the wrong polarity, and that reading either
+  needs no more corrections or has a recognized marker on its side.
 - A message's repair counts are exactly the bits that arrived wrong, and as zero, compared with that
   message's frame.
 - Every capacity from 1 to 65,535 is accepted, with any message that fits, and nothing else is.

@@ -130,8 +130,10 @@ export fn Decoder.push(edit self, value: i8) -> Message? {
 
   // Every position is searched, even when locked, so nothing earlier can hide a frame.
   marked = marker.recognize(received[..marker.size])
-  message = if marked is not none or @sync.is_frame_due() {
-    read_either_way(received, @capacity, marked else :upright)
+  message = if marked is some(polarity) {
+    read_marked(received, @capacity, polarity)
+  } else if @sync.is_frame_due() {
+    read_unmarked(received, @capacity)
   } else {
     none
   }
@@ -150,12 +152,24 @@ export fn Decoder.lock(self) -> Lock {
   @sync.lock()
 }
 
-// The marker may be lost, or the signal inverted just after it, so its polarity is only a first
-// guess.
-fn read_either_way(received: [i8], capacity: Capacity, guess: Polarity) -> Message? {
+// The signal may have inverted just after the marker, so its polarity is only a first guess.
+fn read_marked(received: [i8], capacity: Capacity, guess: Polarity) -> Message? {
   require received.size == frame.size(capacity)
 
   read_message(received, capacity, guess) else read_message(received, capacity, guess.opposite())
+}
+
+// An inverted code is almost another message's, so a body can pass its checksum both ways.
+fn read_unmarked(received: [i8], capacity: Capacity) -> Message? {
+  require received.size == frame.size(capacity)
+
+  upright = read_message(received, capacity, :upright)
+  inverted = read_message(received, capacity, :inverted) else return upright
+  if upright is some(rival) and rival.repairs.corrected <= inverted.repairs.corrected {
+    return upright
+  }
+
+  inverted
 }
 
 fn read_message(received: [i8], capacity: Capacity, polarity: Polarity) -> Message? {
