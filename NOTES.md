@@ -1,12 +1,13 @@
 # Notes
 
 ## Open questions about the spec
-- **Can someone who isn't trusted choose a message's bytes?** Two messages can be crafted so that
-  the end of one's frame and the start of the next are, bit for bit, the frame of a third. All three
-  are then delivered, against rule 1 (proved.tests has an example). The decoder can't refuse the
-  third, since the same bits could be a frame that came after a slip, which rule 4 protects. A cure
-  needs a new format, such as a keyed checksum, and so both ends updated at once. Senders are taken
-  to be trusted, and the format is left as it is.
+- **Can someone who isn't trusted choose a message's bytes?** One message can be crafted, even in
+  printable ASCII, so that the end of its frame is the start of another. If silence follows, both
+  are delivered, against rule 1. With two crafted messages the hidden frame is whole, and the
+  decoder can't refuse it, since the same bits could be a frame that came after a slip, which rule 4
+  protects. proved.tests has an example of each. Senders are taken to be trusted. If they aren't,
+  the daemon should put a keyed checksum in each message, and drop those that lack it. That needs no
+  new format, and also stops forgeries from another radio.
 - **Does the other end already have a format?** SPEC.md names no code, marker or checksum, and asks
   for a matching encoder, so the format is this library's own. It won't talk to other modems.
 - **How long is a short message?** The caller chooses a capacity for the link, and both ends have to

@@ -74,8 +74,7 @@ A frame has 16 × capacity + 176 bits, however short its message is.
 A fade that the radio reports as zeros can take 7/16 of a frame's body. With steady noise that flips
 one bit in 18, nearly every frame still arrives. A slip or an inversion in the middle of a frame
 loses that frame, but not the next. The checksum catches accidents, all but about one in four
-billion, and not forgeries: whoever chooses the bytes of two messages in a row can hide a third in
-them.
+billion, and not forgeries: whoever chooses the bytes of a message can hide another in it.
 
 At a capacity of 160, one server core decodes about 15 million bits a second. Each marker costs up
 to two decodings of a whole frame, so a jammer that sends nothing but markers slows that to about
@@ -88,9 +87,10 @@ compiler, and a C caller that keeps to the header. proved.stet has the rules tha
 
 - A clean frame comes back byte for byte, inverted or not, however weak its confidences are and
   whatever the decoder heard before it.
-- A run of clean frames gives those messages and no others, once each, in order and with no repairs,
-  as long as no stretch that straddles a frame's start passes the checksum too. That ordinary
-  messages meet that condition is only tested, and crafted ones can break it (see NOTES.md).
+- Clean frames that are sent back to back give those messages and no others, once each, in order and
+  with no repairs, as long as no stretch that straddles a frame's start passes the checksum too.
+  That ordinary messages meet that condition is only tested, and crafted ones can break it (see
+  NOTES.md). What comes out of a gap between frames, or after the last one, isn't covered.
 - A *legible* marker is recognized. It may have any 12 bits wrong, however confidently, and two
   missing bits count as one wrong one. If none is wrong, any 25 are enough.
 - A frame with a legible marker and a *lightly damaged* body comes back as a clean one does. The body

@@ -70,3 +70,15 @@ test "two crafted frames can hide a third, which is delivered between them" {
   delivered = channel.clean(bits).filter_map(value => decoder.push(value))
   expect delivered.map(message => message.bytes) == [first, hidden, second]
 }
+
+// A hidden frame can be repaired like any other, so silence will do for its last 300 bits.
+test "one crafted line of plain ASCII can hide a second message, if silence follows" {
+  typed = "XXPxVMwgc`kHrOznnKSkgOgTgvvJw\{iY"
+  hidden = codec.from_hex("fe9bc4abc1142e29a254d0471f3f220081ff3356d283076cfe3655881bd04c85")
+    else panic("not hex")
+  stream = channel.clean(radiolink.encode(typed, 32)) + List.filled(300, i8(0))
+
+  var decoder = Decoder.new(32)
+  delivered = stream.filter_map(value => decoder.push(value))
+  expect delivered.map(message => message.bytes) == [copy typed.bytes, hidden]
+}
