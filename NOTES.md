@@ -13,6 +13,10 @@
 - **How long is a short message?** The caller chooses a capacity for the link, and both ends have to
   use the same one. Every frame of a link has the same size, so that the next marker's place is
   known even when a whole frame has faded. A short message therefore takes as long as a full one.
+  Capacities up to 65,535 are accepted, but large ones work poorly: noise loses more frames, a
+  jammer can outrun the decoder (see README.md), and the lock says little. At the largest, static
+  alone shows as `locked` or `coasting` about half of the time, against 0.2% at 160. Should the
+  limit be lower?
 - **What is a confidence value?** It's taken to be a signed byte: above zero for a 1, below zero for
   a 0, and zero for "no idea".
 

@@ -71,15 +71,26 @@ A frame has 16 × capacity + 176 bits, however short its message is.
 | Interleaver | Whitens with PN9, writes columns of 16, and sends rows 0, 3, 6… modulo 16 | interleaver.stet |
 | Marker | Puts the 64 bits 034776C7272895B0 in front | marker.stet, sync.stet |
 
-A fade that the radio reports as zeros can take 7/16 of a frame's body. With steady noise that flips
-one bit in 18, nearly every frame still arrives. A slip or an inversion in the middle of a frame
-loses that frame, but not the next. The checksum catches accidents, all but about one in four
-billion, and not forgeries: whoever chooses the bytes of a message can hide another in it.
+A fade that the radio reports as zeros can take 7/16 of a frame's body. A slip or an inversion in
+the middle of a frame loses that frame, but not the next. The checksum catches accidents, all but
+about one in four billion, and not forgeries: whoever chooses the bytes of a message can hide
+another in it.
+
+Keep the capacity small, and pass on the radio's real confidences. These figures were measured by
+hand, with steady noise that flips one bit in 18:
+
+| Capacity | Frames that arrive | If every bit is given the same confidence |
+|-|-|-|
+| 32 | 99.9% | 82% |
+| 160 | 99.4% | 40% |
+| 4,096 | 89% | none |
+| 65,535 | about 10% | none |
 
 At a capacity of 160, one server core decodes about 15 million bits a second. Each marker costs up
-to two decodings of a whole frame, so a jammer that sends nothing but markers slows that to about
-350,000, and at the largest capacity to about 2,500. A decoder takes at most 12 bytes for each bit
-of a frame, which is about 13 MB at the largest capacity.
+to six decodings of a whole frame: two at once, and two for each frame that it makes due. So a
+jammer that sends a marker every 25 bits slows that to about 200,000, and at the largest capacity to
+about 500. A decoder takes at most 12 bytes for each bit of a frame, which is about 13 MB at the
+largest capacity.
 
 ## What's proved
 The proofs are about the Stet source, and take a frame to be what `encode` gives. They trust the
