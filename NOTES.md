@@ -40,6 +40,8 @@
 - Noise looks like a marker about once in a million bits, and the decoder then reports a lock for
   two frames' time. That never hides a real frame.
 - A frame that can't be repaired is dropped without a report.
+- Repeats aren't removed. If exactly one frame's worth of zeros is inserted halfway through a body,
+  each half may be repaired, and the message then comes out twice.
 - If a body passes its checksum in both polarities, its marker decides. With no marker, the reading
   that needs fewer corrections is delivered, or on a tie the upright one.
 - Repair counts include the marker. If the signal inverts between a marker and its body, the message

@@ -54,8 +54,9 @@ int main(void) {
   radiolink_drop_Decoder(&decoder.ok);
 }
 ```
-Keep pushing while the radio is quiet. If it stops giving values, push a frame's worth of zeros, as
-hosts/c/relay.c does, or a last frame that has lost even one bit stays in the decoder.
+Keep pushing while the radio is quiet. If it gives no values once a transmission has ended, push a
+frame's worth of zeros, as hosts/c/relay.c does, or a last frame that has lost even one bit stays in
+the decoder. Don't do that when values are only late, since zeros inside a frame are a slip.
 
 `radiolink_Decoder_lock` says whether the decoder is `searching`, `locked`, or `coasting` past a
 missed frame, and `radiolink_frame_size` gives the bits in a frame. Use each decoder from one thread
