@@ -1,7 +1,9 @@
 // A frame is the marker and then a packet, coded and interleaved. All frames of a link have the
 // same size.
 
-import ./confidence { Polarity, Strength, agrees, is_clean, is_lightly_damaged, wrong_count }
+import ./confidence {
+  Confidence, Polarity, Strength, agrees, is_clean, is_lightly_damaged, wrong_count,
+}
 import ./convolution
 import ./interleaver
 import ./marker
@@ -27,7 +29,11 @@ pub spec fn has_marker(received: [i8]) -> Bool {
 
 // Returns the message in a frame that was received with this polarity, or none if it's beyond
 // repair. It doesn't look at the marker.
-pub fn decode(received: [i8], capacity: Capacity, polarity: Polarity) -> List<u8>? {
+pub fn decode(
+  received: [any Confidence + Plain],
+  capacity: Capacity,
+  polarity: Polarity,
+) -> List<u8>? {
   require received.size == size(capacity)
 
   claim if result is some(message) {
@@ -38,8 +44,10 @@ pub fn decode(received: [i8], capacity: Capacity, polarity: Polarity) -> List<u8
 }
 
 // Returns the frame's packet as Viterbi decoding repaired it, before its checksum is tested.
-pub fn likeliest_packet(received: [i8], polarity: Polarity) -> List<u8> {
+pub fn likeliest_packet(received: [any Confidence + Plain], polarity: Polarity) -> List<u8> {
   require received.size >= marker.size + 16, received.size % 16 == 0
+
+  claim result.size == (received.size - marker.size) / 16 - 1
 
   viterbi.decode(interleaver.gather(received[marker.size..], polarity))
 }
@@ -109,7 +117,7 @@ pub proof fn clean_frame_is_read(
 pub proof fn damaged_body_is_read(
   message: [u8],
   capacity: Capacity,
-  received: [i8],
+  received: [any Confidence + Plain],
   polarity: Polarity,
   strength: Strength,
 ) {

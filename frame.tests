@@ -1,6 +1,7 @@
 import codec
 import random
 import ./channel
+import ./confidence { Sum }
 
 const text = "पहिरोले बाटो बन्द छ"
 const capacity = 57
@@ -19,6 +20,12 @@ test "a clean frame comes back" (message: List<u8>, spare: u8, polarity: Polarit
   received = channel.clean(encode(message, room), polarity)
   expect decode(received, room, polarity) == message
   expect decode(received, room, polarity.opposite()) is none
+}
+
+test "a frame is read from sums too, however weak or strong" (polarity: Polarity) {
+  one = each(i16(1), 512) * if polarity is :upright { 1 } else { -1 }
+  sums = encode(text, capacity).map(bit => Sum { total: if bit { one } else { -one } })
+  expect decode(sums, capacity, polarity) == text.bytes
 }
 
 test "a blackout of 7/16 of the body is repaired, wherever it falls" {

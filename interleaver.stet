@@ -4,7 +4,7 @@
 // The bits are written in columns of 16 and sent in rows. They're also whitened, or a packet's
 // padding would be a long run of equal bits, in which a radio loses its clock and slips.
 
-import ./confidence { Polarity, Strength, is_clean, is_lightly_damaged, negated, shortfalls }
+import ./confidence { Confidence, Polarity, Strength, is_clean, is_lightly_damaged, shortfalls }
 
 part proofs/interleaver
 
@@ -54,16 +54,22 @@ pub fn spread(coded: [Bool]) -> List<Bool> {
 }
 
 // Undoes `spread` and the link's polarity, and returns a confidence for each coded bit.
-pub fn gather(received: [i8], polarity: Polarity) -> List<i8> {
+pub fn gather<C: Confidence + Plain>(received: [C], polarity: Polarity) -> List<C> {
   require received.size % row_count == 0
+
+  claim result.size == received.size
 
   List.filled_by(received.size, index => {
     value = received[air_position(index, received.size / row_count)]
-    if is_whitened(index) == (polarity is :upright) { negated(value) } else { value }
+    if is_whitened(index) == (polarity is :upright) { value.negated() } else { value }
   })
 }
 
-pub proof fn gather_undoes_spread(coded: [Bool], received: [i8], polarity: Polarity) {
+pub proof fn gather_undoes_spread(
+  coded: [Bool],
+  received: [any Confidence + Plain],
+  polarity: Polarity,
+) {
   require coded.size % row_count == 0
   require is_clean(received, spread(coded), polarity)
 
@@ -72,7 +78,7 @@ pub proof fn gather_undoes_spread(coded: [Bool], received: [i8], polarity: Polar
 
 pub proof fn gather_adds_no_damage(
   coded: [Bool],
-  received: [i8],
+  received: [any Confidence + Plain],
   polarity: Polarity,
   strength: Strength,
 ) {

@@ -5,7 +5,9 @@
 // 2j + 1, so one step is 32 such butterflies, which run side by side in vector lanes.
 
 import masks
-import ./confidence { Strength, agrees, is_lightly_damaged, shortfall, shortfalls }
+import ./confidence {
+  Confidence, Level, Strength, agrees, is_lightly_damaged, shortfall, shortfalls,
+}
 import ./convolution { Register, byte_at, register_at }
 
 part proofs/viterbi
@@ -16,8 +18,8 @@ const butterfly_count = 32
 type State = u8 where it < state_count
 
 // For each state, the cost of the best path to it, above that of the best path overall. Any state
-// is six steps from any other, so a real cost stays below 4,000 and is never taken for
-// `unreachable`.
+// is six steps from any other, costs are rebased every eight, and a step adds at most 1,024. So a
+// real cost stays below 15,000 and is never taken for `unreachable`.
 type Costs = [Cost; state_count]
 type Cost = u16 where it <= unreachable
 
@@ -39,7 +41,7 @@ fn mask(is_set: Bool) -> u16 {
 type Choices { even: u32, odd: u32 }
 
 // Takes a confidence for each coded bit, and returns the likeliest data.
-pub fn decode(received: [i8]) -> List<u8> {
+pub fn decode(received: [any Confidence]) -> List<u8> {
   require received.size >= 16, received.size % 16 == 0
 
   claim result.size == received.size / 16 - 1
@@ -63,40 +65,44 @@ pub fn decode(received: [i8]) -> List<u8> {
 }
 
 // Whether each of the data's coded bits arrived with the right sign.
-pub spec fn is_clean_code(received: [i8], data: [u8]) -> Bool {
+pub spec fn is_clean_code(received: [any Confidence], data: [u8]) -> Bool {
   received.size == 16 * (data.size + 1) and every step in 0..8 * (data.size + 1) {
-    fits(received[2 * step], received[2 * step + 1], register_at(data, step))
+    fits(received[2 * step].level(), received[2 * step + 1].level(), register_at(data, step))
   }
 }
 
-spec fn fits(first: i8, second: i8, register: Register) -> Bool {
+spec fn fits(first: Level, second: Level, register: Register) -> Bool {
   agrees(first, convolution.first_output(register), :upright)
     and agrees(second, convolution.second_output(register), :upright)
 }
 
 // Whether the data's coded bits have less damage than ten missing ones would be. Ten is the code's
 // free distance, so no decoder could promise more.
-pub spec fn is_repairable(received: [i8], data: [u8], strength: Strength) -> Bool {
+pub spec fn is_repairable(received: [any Confidence], data: [u8], strength: Strength) -> Bool {
   received.size == 16 * (data.size + 1)
     and damage(received, data, strength, received.size / 2) < 10 * strength
 }
 
 // The total shortfall of the coded bits of the data's first few steps.
-pub spec fn damage(received: [i8], data: [u8], strength: Strength, count: Int) -> Int {
+pub spec fn damage(received: [any Confidence], data: [u8], strength: Strength, count: Int) -> Int {
   claim result >= 0
 
   if not 0 < count <= min(received.size / 2, 1 << 55) { return 0 }
   step = count - 1
-  damage(received, data, strength, step)
-    + step_damage(received[2 * step], received[2 * step + 1], register_at(data, step), strength)
+  damage(received, data, strength, step) + step_damage(
+    received[2 * step].level(),
+    received[2 * step + 1].level(),
+    register_at(data, step),
+    strength,
+  )
 }
 
-spec fn step_damage(first: i8, second: i8, sent: Register, strength: Strength) -> Int {
+spec fn step_damage(first: Level, second: Level, sent: Register, strength: Strength) -> Int {
   shortfall(first, convolution.first_output(sent), :upright, strength)
     + shortfall(second, convolution.second_output(sent), :upright, strength)
 }
 
-simd fn choose_paths(received: [i8]) -> List<Choices> {
+simd fn choose_paths(received: [any Confidence]) -> List<Choices> {
   claim result.size == received.size / 2
   claim every data: List<u8> {
     every strength: Strength {
@@ -119,7 +125,7 @@ simd fn choose_paths(received: [i8]) -> List<Choices> {
     }
 
     spec before = costs
-    choices[step] = advance(edit costs, received[2 * step], received[2 * step + 1])
+    choices[step] = advance(edit costs, received[2 * step].level(), received[2 * step + 1].level())
     spec advanced = costs
     if step % 8 == 7 { rebase(edit costs) }
 
@@ -143,7 +149,7 @@ simd fn choose_paths(received: [i8]) -> List<Choices> {
 }
 
 // Extends each state's best path by one data bit, whose coded bits arrived as `first` and `second`.
-inline fn advance(edit costs: Costs, first: i8, second: i8) -> Choices {
+inline fn advance(edit costs: Costs, first: Level, second: Level) -> Choices {
   claim is_step(old costs, first, second, costs, result)
 
   (first_as_zero, first_as_one) = penalties(first)
@@ -198,7 +204,7 @@ inline fn pick(is_one: u16, as_zero: u16, as_one: u16) -> u16 {
 }
 
 // Returns what it costs to take a received value for a 0, and for a 1.
-inline fn penalties(value: i8) -> (u16, u16) { (u16(max(i16(value), 0)), u16(max(-i16(value), 0))) }
+inline fn penalties(value: Level) -> (u16, u16) { (u16(max(value, 0)), u16(max(-value, 0))) }
 
 // Subtracts the lowest cost from all of them, so that they stay small however long the data is.
 inline fn rebase(edit costs: Costs) {

@@ -1,10 +1,11 @@
 import random
+import ./confidence { Sum }
 
 data Survivor { cost: Int, bits: List<Int> }
 
 // The textbook algorithm, which keeps each state's whole path and never rescales a cost. On a tie
 // it keeps the path from the lower state, as `decode` does.
-fn plain_decode(received: [i8]) -> List<u8> {
+fn plain_decode(received: [any Confidence]) -> List<u8> {
   var survivors: List<Survivor?> = List.filled_by(64, _ => none)
   survivors[0] = Survivor { cost: 0, bits: [] }
   for pair in received.chunks(2) {
@@ -12,8 +13,8 @@ fn plain_decode(received: [i8]) -> List<u8> {
     for register in 0..128 {
       before = survivors[register / 2] else continue
       cost = before.cost
-        + disagreement(pair[0], register, [0, 1, 2, 3, 6])
-        + disagreement(pair[1], register, [0, 2, 3, 5, 6])
+        + disagreement(pair[0].level(), register, [0, 1, 2, 3, 6])
+        + disagreement(pair[1].level(), register, [0, 2, 3, 5, 6])
       if next[register % 64] is some(rival) and rival.cost <= cost { continue }
       next[register % 64] = Survivor { cost, bits: before.bits + [register % 2] }
     }
@@ -29,7 +30,7 @@ fn plain_decode(received: [i8]) -> List<u8> {
   })
 }
 
-fn disagreement(value: i8, register: Int, taps: [Int]) -> Int {
+fn disagreement(value: Level, register: Int, taps: [Int]) -> Int {
   is_one = taps.sum(tap => (register >> tap) % 2) % 2 == 1
   if is_one == (value > 0) { 0 } else { Int(value).abs() }
 }
@@ -50,6 +51,19 @@ test "so does noise of every strength, long enough to overflow costs that weren'
   levels: List<i8> = each([-128, 127], [-1, 0, 1], List.filled_by(256, i => i8(i - 128)))
   received = List.filled_by(16 * 160, _ => levels[rng.below(levels.size)])
   expect decode(received) == plain_decode(received)
+}
+
+test "so do sums, up to the largest that four frames can make" (seed: u32) {
+  var rng = random.new(seed)
+  totals: List<Int> = each([-512, 512], [-512, -1, 1, 512], List.filled_by(1025, i => i - 512))
+  received = List.filled_by(16 * 8, _ => Sum { total: i16(totals[rng.below(totals.size)]) })
+  expect decode(received) == plain_decode(received)
+}
+
+// Clean bits leave the other paths furthest behind, and so nearest to `unreachable`.
+test "the loudest sums come back" (data: List<u8>) {
+  expect decode(convolution.encode(data).map(bit => Sum { total: if bit { 512 } else { -512 } }))
+    == data
 }
 
 test "clean data comes back" (data: List<u8>) { expect decode(cleanly_received(data)) == data }

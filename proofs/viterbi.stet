@@ -81,21 +81,21 @@ proof fn bit_is_shifted_in(data: [u8], step: Size) {
 }
 
 // The cost of the best path whose last step had this register.
-spec fn cost_via(costs: Costs, first: i8, second: i8, register: Register) -> Int {
+spec fn cost_via(costs: Costs, first: Level, second: Level, register: Register) -> Int {
   costs[register / 2]
     + penalty(first, convolution.first_output(register))
     + penalty(second, convolution.second_output(register))
 }
 
-spec fn penalty(value: i8, bit: Bool) -> Int {
+spec fn penalty(value: Level, bit: Bool) -> Int {
   max(if bit { -Int(value) } else { Int(value) }, 0)
 }
 
 // Whether a step kept the cheaper of the two paths into this state.
 spec fn is_best(
   before: Costs,
-  first: i8,
-  second: i8,
+  first: Level,
+  second: Level,
   after: Costs,
   choices: Choices,
   state: State,
@@ -106,7 +106,13 @@ spec fn is_best(
     and choices.state_before(state) == state / 2 + if high < low { 32 } else { 0 }
 }
 
-spec fn is_step(before: Costs, first: i8, second: i8, after: Costs, choices: Choices) -> Bool {
+spec fn is_step(
+  before: Costs,
+  first: Level,
+  second: Level,
+  after: Costs,
+  choices: Choices,
+) -> Bool {
   every state: State { is_best(before, first, second, after, choices, state) }
 }
 
@@ -157,8 +163,8 @@ proof fn margin_is_earned(rival: Register, sent: Register, strength: Strength) {
 
 proof fn rival_trails(
   before: Costs,
-  first: i8,
-  second: i8,
+  first: Level,
+  second: Level,
   rival: Register,
   sent: Register,
   strength: Strength,
@@ -177,8 +183,8 @@ proof fn rival_trails(
 
 proof fn step_keeps_lead(
   before: Costs,
-  first: i8,
-  second: i8,
+  first: Level,
+  second: Level,
   after: Costs,
   choices: Choices,
   sent: Register,
@@ -214,7 +220,7 @@ proof fn step_keeps_lead(
 }
 
 proof fn sent_path_survives(
-  received: [i8],
+  received: [any Confidence],
   data: [u8],
   strength: Strength,
   step: Size,
@@ -224,7 +230,13 @@ proof fn sent_path_survives(
   choices: Choices,
 ) {
   require step < received.size / 2, received.size <= 1 << 48
-  require is_step(before, received[2 * step], received[2 * step + 1], advanced, choices)
+  require is_step(
+    before,
+    received[2 * step].level(),
+    received[2 * step + 1].level(),
+    advanced,
+    choices,
+  )
   require is_lowered(advanced, rebased), is_repairable(received, data, strength)
   require leads(before, state_at(data, step), strength, damage(received, data, strength, step))
 
@@ -240,8 +252,8 @@ proof fn sent_path_survives(
   damage_grows(received, data, strength, step + 1, received.size / 2)
   step_keeps_lead(
     before,
-    received[2 * step],
-    received[2 * step + 1],
+    received[2 * step].level(),
+    received[2 * step + 1].level(),
     advanced,
     choices,
     register_at(data, step),
@@ -250,19 +262,29 @@ proof fn sent_path_survives(
   )
 }
 
-proof fn damage_grows(received: [i8], data: [u8], strength: Strength, early: Size, late: Size) {
+proof fn damage_grows(
+  received: [any Confidence],
+  data: [u8],
+  strength: Strength,
+  early: Size,
+  late: Size,
+) {
   require early <= late <= received.size / 2, received.size <= 1 << 48
 
   claim damage(received, data, strength, early) <= damage(received, data, strength, late)
 }
 
-proof fn clean_code_is_undamaged(received: [i8], data: [u8], count: Size) {
+proof fn clean_code_is_undamaged(received: [any Confidence], data: [u8], count: Size) {
   require is_clean_code(received, data), count <= received.size / 2
 
   claim damage(received, data, 1, count) == 0
 }
 
-pub proof fn light_damage_is_repairable(received: [i8], data: [u8], strength: Strength) {
+pub proof fn light_damage_is_repairable(
+  received: [any Confidence],
+  data: [u8],
+  strength: Strength,
+) {
   require is_lightly_damaged(received, convolution.encode(data), :upright, strength)
 
   claim is_repairable(received, data, strength)
@@ -278,7 +300,7 @@ pub proof fn light_damage_is_repairable(received: [i8], data: [u8], strength: St
 }
 
 proof fn damage_is_a_sum(
-  received: [i8],
+  received: [any Confidence],
   data: [u8],
   strength: Strength,
   amounts: [Int],
@@ -286,8 +308,12 @@ proof fn damage_is_a_sum(
 ) {
   require 2 * count <= received.size, amounts.size == received.size, received.size <= 1 << 48
   require every step in 0..count {
-    amounts[2 * step] + amounts[2 * step + 1]
-      == step_damage(received[2 * step], received[2 * step + 1], register_at(data, step), strength)
+    amounts[2 * step] + amounts[2 * step + 1] == step_damage(
+      received[2 * step].level(),
+      received[2 * step + 1].level(),
+      register_at(data, step),
+      strength,
+    )
   }
 
   claim damage(received, data, strength, count) == amounts[..2 * count].sum()
