@@ -35,6 +35,7 @@ test "so do frames with as much damage as is proved" (seed: u32, polarity: Polar
       bytes: copy "yak".bytes,
       polarity,
       repairs: Repairs { corrected, filled: filled + 64 },
+      is_repeat: true,
     }
 }
 

@@ -10,6 +10,7 @@ import ./confidence
 import ./frame
 import ./marker
 import ./packet
+import ./shelf { Shelf }
 import ./sync { Sync }
 import ./window { Window }
 
@@ -22,6 +23,12 @@ pub type Capacity = packet.Capacity
 
 // A capacity is from 1 to this.
 export const max_capacity = packet.max_capacity
+
+// A message is compared with this many earlier deliveries, to see if it's a repeat.
+const compared_deliveries = 4
+
+// A delivery is remembered for this many frames' time.
+const lifetime_in_frames = 16
 
 // Why a call was refused.
 pub type Problem = bad_capacity | message_too_long
@@ -50,11 +57,25 @@ export fn encode(message: [u8], capacity: Int) -> List<Bool> fails Problem {
 }
 
 // A message whose frame passed its checksum.
-pub data Message { bytes: List<u8>, polarity: Polarity, repairs: Repairs }
+pub data Message {
+  bytes: List<u8>,
+  polarity: Polarity,
+  repairs: Repairs,
+  // Whether one of the last four deliveries had these bytes, at most 16 frames' time before.
+  is_repeat: Bool = false,
+}
 
 // The receiving end of a link.
-pub type Decoder { pub readonly capacity: Capacity, recent: Window<i8>, sync: Sync }
-  where recent.size == frame.size(capacity) and sync.period == recent.size
+pub type Decoder {
+  pub readonly capacity: Capacity,
+  recent: Window<i8>,
+  sync: Sync,
+  // The latest messages, as packets, since those all have one size.
+  delivered: Shelf<u8>,
+}
+  where recent.size == frame.size(capacity)
+    and sync.period == recent.size
+    and delivered.width == capacity + packet.overhead
 
 // The last frame's worth of values that were pushed, oldest first.
 pub spec fn Decoder.heard(self) -> [i8] { @recent.items() }
@@ -70,7 +91,13 @@ export fn Decoder.new(capacity: Int) -> Decoder fails Problem {
 
   room = checked_capacity(capacity)
   size = frame.size(room)
-  Decoder { capacity: room, recent: Window.new(size, i8(0)), sync: Sync.new(size) }
+  lifetime = lifetime_in_frames * size
+  Decoder {
+    capacity: room,
+    recent: Window.new(size, i8(0)),
+    sync: Sync.new(size),
+    delivered: Shelf.new(compared_deliveries, room + packet.overhead, lifetime, u8(0)),
+  }
 }
 
 // Takes the radio's confidence in the next bit: above zero for a 1, below zero for a 0, and zero if
@@ -82,8 +109,8 @@ export fn Decoder.push(edit self, value: i8) -> Message? {
   claim terminates
   claim @capacity == old @capacity and @heard() == (old self).heard()[1..] + [value]
 
-  // Nothing piles up from one push to the next, since these two fields have fixed sizes.
-  claim identical(self, Decoder { ..old self, recent: @recent, sync: @sync })
+  // Nothing piles up from one push to the next, since these fields have fixed sizes.
+  claim identical(self, Decoder { ..old self, recent: @recent, sync: @sync, delivered: @delivered })
 
   // Nothing is delivered that failed its checksum, and its repairs are counted exactly.
   claim if result is some(message) {
@@ -126,16 +153,23 @@ export fn Decoder.push(edit self, value: i8) -> Message? {
   }
 
   @recent.push(value)
+  @delivered.advance()
   received = @recent.items()
 
   // Every position is searched, even when locked, so nothing earlier can hide a frame.
   marked = marker.recognize(received[..marker.size])
-  message = if marked is some(polarity) {
+  var message = if marked is some(polarity) {
     read_marked(received, @capacity, polarity)
   } else if @sync.is_frame_due() {
     read_unmarked(received, @capacity)
   } else {
     none
+  }
+
+  if edit message is some(found) {
+    packed = packet.pack(found.bytes, @capacity)
+    found.is_repeat = @delivered.entries().any(earlier => earlier.items == packed)
+    @delivered.add(packed)
   }
 
   @sync.advance(marked is not none or message is not none)

@@ -41,7 +41,28 @@ type Few<Item> = List<Item> where it.size <= 6
 test "a clean transmission comes back byte for byte" (messages: Few<Short>, polarity: Polarity) {
   stream = messages.flat_map(bytes => channel.clean(encode(bytes, capacity), polarity))
   repairs = Repairs { corrected: 0, filled: 0 }
-  expect messages_in(stream) == messages.map(bytes => Message { bytes, polarity, repairs })
+  expect messages_in(stream) == List.filled_by(messages.size, i => {
+    is_repeat = messages[..i].last_items(4).has(messages[i])
+    Message { bytes: messages[i], polarity, repairs, is_repeat }
+  })
+}
+
+// Each letter is a message, and a capital is one that should be called a repeat.
+test "a repeat is one of the last four deliveries, which may be a repeat too" {
+  letters = each("aAA", "abcdA", "abcdea", "abBBBa", "abcdAefgA")
+  stream = letters.lower_ascii().bytes.flat_map(letter => channel.clean(encode([letter], capacity)))
+  expect messages_in(stream).map(message => message.is_repeat) == letters.bytes.map(c => c < 'a')
+}
+
+test "a repeat has just the same bytes, whatever its polarity" {
+  stream = sent("") + sent("\0") + sent("a\0") + sent("a") + sent("", :inverted)
+  expect messages_in(stream).map(message => message.is_repeat) == [false, false, false, false, true]
+}
+
+test "a delivery is remembered for 16 frames' time, and no longer" {
+  (late, is_repeat) = each((0, true), (1, false))
+  stream = sent("a") + List.filled(15 * frame_bits + late, i8(0)) + sent("a")
+  expect messages_in(stream).map(message => message.is_repeat) == [false, is_repeat]
 }
 
 test "the weakest and the strongest confidences both work" {
