@@ -22,3 +22,8 @@ pub fn add_noise(edit values: [i8], deviation: F64, edit rng: random.Rng) {
 pub fn static(size: Size, edit rng: random.Rng) -> List<i8> {
   rng.bytes(size).map(byte => i8.wrap(byte))
 }
+
+// Returns a frame with its marker and one stretch of its body, and zeros for the rest.
+pub fn keeping(values: [i8], start: Size, end: Size) -> List<i8> {
+  List.filled_by(values.size, at => if at < 64 or start <= at < end { values[at] } else { 0 })
+}

@@ -1,0 +1,93 @@
+import ./channel
+
+const capacity = 12
+
+fn clean(text: Str, polarity: Polarity = :upright) -> List<i8> {
+  channel.clean(frame.encode(text, capacity), polarity)
+}
+
+// Each of these keeps its marker and a little under half of its body, which is too little.
+fn front(text: Str, polarity: Polarity = :upright) -> List<i8> {
+  channel.keeping(clean(text, polarity), 64, 210)
+}
+
+fn back(text: Str, polarity: Polarity = :upright) -> List<i8> {
+  channel.keeping(clean(text, polarity), 222, 368)
+}
+
+fn unmarked(take values: List<i8>) -> List<i8> {
+  values[..marker.size].fill(0)
+  values
+}
+
+fn entries(frames: [List<i8>]) -> List<Entry<i8>> { frames.map(items => Entry { items, age: 0 }) }
+
+fn best(newest: [i8], held: [List<i8>]) -> Reading? {
+  best_reading(newest, entries(held), capacity)
+}
+
+test "confidences are added exactly, from the weakest to the strongest" {
+  selection = Selection { newest: :inverted, held: [:inverted, :inverted, :inverted] }
+  held = entries([[-128, 127, 127], [-128, 127, -127], [-128, 127, 0]])
+  expect add_up(selection, [-128, 127, 1], held).map(sum => sum.total) == [512, -508, -1]
+}
+
+test "two halves make a message, in any polarities, with their markers or without" {
+  (earlier, later) = (each(Polarity.all), each(Polarity.all))
+  first = each(front("a", earlier), unmarked(front("a", earlier)))
+  (second, filled) = each((back("a", later), 158), (unmarked(back("a", later)), 222))
+  expect best(second, []) is none
+  expect best(second, [first]) == Reading {
+    selection: Selection { newest: later, held: [earlier, none, none] },
+    bytes: copy "a".bytes,
+    repairs: Repairs { corrected: 0, filled },
+  }
+}
+
+test "a frame isn't tried against its marker" {
+  inverted_marker = clean("a", :inverted)[..64]
+  expect best(back("a"), [inverted_marker + front("a")[64..]]) is none
+  expect best(inverted_marker + back("a")[64..], [front("a")]) is none
+}
+
+// It takes all three of these to make the message.
+fn third(number: Size) -> List<i8> {
+  channel.keeping(clean("a"), 64 + 57 * number, 64 + 57 * (number + 1))
+}
+
+// Says which of the held frames the best reading takes.
+fn taken(newest: [i8], held: [List<i8>]) -> List<Bool>? {
+  best(newest, held).map(reading => reading.selection.held.map(part => part is not none))
+}
+
+test "the fewest corrections come before the fewest frames" {
+  rival = clean("b").map(value => value.sign() * 127)
+  expect best(third(2), [rival])?.bytes == "b".bytes
+  expect taken(third(2), [third(0), third(1), rival]) == [true, true, false]
+}
+
+test "the fewest frames come before the most recent ones" {
+  expect taken(third(2), [clean("a"), third(0), third(1)]) == [true, false, false]
+}
+
+test "then the most recent frames are taken" {
+  expect taken(front("a"), [back("a"), back("a"), back("a")]) == [false, false, true]
+  expect taken(front("a"), [back("a"), back("a"), front("a")]) == [false, true, false]
+  expect taken(third(2), [third(0), third(0), third(1)]) == [false, true, true]
+  expect taken(third(2), [third(0), third(1), third(1)]) == [true, false, true]
+}
+
+test "then the newest frame is taken to be upright" {
+  var newest = unmarked(channel.keeping(clean("a"), 64, 66))
+  newest[64] *= -1
+  expect best(newest, [clean("a")])?.selection.newest == :upright
+  newest[65] *= -1
+  expect best(newest, [clean("a")])?.selection.newest == :inverted
+}
+
+test "and then the held frames are, the most recent first" {
+  pairs =
+    selections.filter(it => it.newest is :upright and it.has(0) and it.has(1) and not it.has(2))
+  expect pairs.map(it => (it.held[1] == :upright, it.held[0] == :upright))
+    == [(true, true), (true, false), (false, true), (false, false)]
+}
