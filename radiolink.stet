@@ -6,6 +6,7 @@ pub module
 // A panic would abort the daemon.
 must not panic
 
+import ./combine
 import ./confidence
 import ./frame
 import ./marker
@@ -13,6 +14,8 @@ import ./packet
 import ./shelf { Shelf }
 import ./sync { Sync }
 import ./window { Window }
+
+pub type FrameCount = combine.FrameCount
 
 pub type Lock = sync.Lock
 pub type Polarity = confidence.Polarity
@@ -24,14 +27,17 @@ pub type Capacity = packet.Capacity
 // A capacity is from 1 to this.
 export const max_capacity = packet.max_capacity
 
+// A hold is from 0 to this.
+export const max_hold = combine.max_hold
+
 // A message is compared with this many earlier deliveries, to see if it's a repeat.
 const compared_deliveries = 4
 
-// A delivery is remembered for this many frames' time.
+// A held frame or a delivery is remembered for this many frames' time.
 const lifetime_in_frames = 16
 
 // Why a call was refused.
-pub type Problem = bad_capacity | message_too_long
+pub type Problem = bad_capacity | message_too_long | bad_hold
 
 fn checked_capacity(capacity: Int) -> Capacity fails Problem {
   Capacity.of(capacity) else fail :bad_capacity
@@ -56,11 +62,14 @@ export fn encode(message: [u8], capacity: Int) -> List<Bool> fails Problem {
   frame.encode(message, room)
 }
 
-// A message whose frame passed its checksum.
+// A message that passed its checksum. If several frames made it, its polarity and its repairs are
+// those of the newest alone.
 pub data Message {
   bytes: List<u8>,
   polarity: Polarity,
   repairs: Repairs,
+  // How many frames made it, from 1 to 4.
+  frame_count: combine.FrameCount = 1,
   // Whether one of the last four deliveries had these bytes, at most 16 frames' time before.
   is_repeat: Bool = false,
 }
@@ -70,11 +79,15 @@ pub type Decoder {
   pub readonly capacity: Capacity,
   recent: Window<i8>,
   sync: Sync,
+  // Frames that failed, in case more copies of them come.
+  held: Shelf<i8>,
   // The latest messages, as packets, since those all have one size.
   delivered: Shelf<u8>,
 }
   where recent.size == frame.size(capacity)
     and sync.period == recent.size
+    and held.width == recent.size
+    and held.room() <= max_hold
     and delivered.width == capacity + packet.overhead
 
 // The last frame's worth of values that were pushed, oldest first.
@@ -83,25 +96,38 @@ pub spec fn Decoder.heard(self) -> [i8] { @recent.items() }
 // Whether a frame ended `age` values ago, as shown by its marker or its checksum.
 pub spec fn Decoder.was_sighted(self, age: Int) -> Bool { @sync.was_sighted(age) }
 
-// Returns a decoder that has heard nothing yet.
+// Returns a decoder that has heard nothing yet, and that holds no failed frames.
 export fn Decoder.new(capacity: Int) -> Decoder fails Problem {
   claim fails == not 1 <= capacity <= 65_535
   claim if succeeds { result.capacity == capacity and result.lock() is :searching }
   claim if succeeds { result.heard().all(value => value == 0) }
 
+  Decoder.with_hold(capacity, 0)
+}
+
+// Returns a decoder that keeps up to `hold` failed frames, and combines them with later copies.
+export fn Decoder.with_hold(capacity: Int, hold: Int) -> Decoder fails Problem {
+  claim succeeds == (1 <= capacity <= 65_535 and 0 <= hold <= 3)
+  claim if succeeds { result.capacity == capacity and result.lock() is :searching }
+  claim if succeeds { result.heard().all(value => value == 0) }
+
   room = checked_capacity(capacity)
+  if not 0 <= hold <= max_hold { fail :bad_hold }
+
   size = frame.size(room)
   lifetime = lifetime_in_frames * size
   Decoder {
     capacity: room,
     recent: Window.new(size, i8(0)),
     sync: Sync.new(size),
+    held: Shelf.new(hold, size, lifetime, i8(0)),
     delivered: Shelf.new(compared_deliveries, room + packet.overhead, lifetime, u8(0)),
   }
 }
 
 // Takes the radio's confidence in the next bit: above zero for a 1, below zero for a 0, and zero if
-// it has no idea. If that was the last bit of a frame that could be repaired, returns its message.
+// it has no idea. If that was the last bit of a frame that could be repaired, alone or with
+// held ones, returns its message.
 export fn Decoder.push(edit self, value: i8) -> Message? {
   spec period = frame.size(old @capacity)
   spec was_due = (old self).was_sighted(period - 1) or (old self).was_sighted(2 * period - 1)
@@ -110,7 +136,13 @@ export fn Decoder.push(edit self, value: i8) -> Message? {
   claim @capacity == old @capacity and @heard() == (old self).heard()[1..] + [value]
 
   // Nothing piles up from one push to the next, since these fields have fixed sizes.
-  claim identical(self, Decoder { ..old self, recent: @recent, sync: @sync, delivered: @delivered })
+  claim identical(self, Decoder {
+    ..old self,
+    recent: @recent,
+    sync: @sync,
+    held: @held,
+    delivered: @delivered,
+  })
 
   // Nothing is delivered that failed its checksum, and its repairs are counted exactly.
   claim if result is some(message) {
@@ -153,23 +185,22 @@ export fn Decoder.push(edit self, value: i8) -> Message? {
   }
 
   @recent.push(value)
+  @held.advance()
   @delivered.advance()
   received = @recent.items()
 
   // Every position is searched, even when locked, so nothing earlier can hide a frame.
   marked = marker.recognize(received[..marker.size])
-  var message = if marked is some(polarity) {
-    read_marked(received, @capacity, polarity)
-  } else if @sync.is_frame_due() {
-    read_unmarked(received, @capacity)
-  } else {
-    none
+  if marked is none and not @sync.is_frame_due() {
+    @sync.advance(false)
+    return none
   }
 
+  // A frame is read alone first, so that nothing that's held can change what it gives.
+  var message =
+    read_alone(received, @capacity, marked) else combine_or_hold(edit @held, received, @capacity)
   if edit message is some(found) {
-    packed = packet.pack(found.bytes, @capacity)
-    found.is_repeat = @delivered.entries().any(earlier => earlier.items == packed)
-    @delivered.add(packed)
+    found.is_repeat = remember(edit @delivered, found.bytes, @capacity)
   }
 
   @sync.advance(marked is not none or message is not none)
@@ -184,6 +215,45 @@ export fn Decoder.lock(self) -> Lock {
   claim (result is :searching) == every age in 0..2 * period { not @was_sighted(age) }
 
   @sync.lock()
+}
+
+// Returns the message that a frame beyond repair makes with held ones, or else holds it.
+fn combine_or_hold(edit held: Shelf<i8>, received: [i8], capacity: Capacity) -> Message? {
+  require received.size == frame.size(capacity), held.width == received.size
+
+  if received[marker.size..].all(value => value == 0) { return none }
+  reading = combine.best_reading(received, held.entries(), capacity) else {
+    held.add(received)
+    return none
+  }
+
+  for index in reverse 0..held.entries().size {
+    if reading.selection.has(index) { held.remove(index) }
+  }
+
+  Message {
+    bytes: reading.bytes,
+    polarity: reading.selection.newest,
+    repairs: reading.repairs,
+    frame_count: reading.selection.frame_count(),
+  }
+}
+
+// Records a delivery, and returns whether it's a repeat.
+fn remember(edit delivered: Shelf<u8>, bytes: [u8], capacity: Capacity) -> Bool {
+  require bytes.size <= capacity, delivered.width == capacity + packet.overhead
+
+  packed = packet.pack(bytes, capacity)
+  is_repeat = delivered.entries().any(earlier => earlier.items == packed)
+  delivered.add(packed)
+  is_repeat
+}
+
+fn read_alone(received: [i8], capacity: Capacity, marked: Polarity?) -> Message? {
+  require received.size == frame.size(capacity)
+
+  polarity = marked else return read_unmarked(received, capacity)
+  read_marked(received, capacity, polarity)
 }
 
 // The signal may have inverted just after the marker, so its polarity is only a first guess.

@@ -1,0 +1,126 @@
+// What a decoder with a hold gives, push by push.
+
+import random
+import ./channel
+import ./radiolink { Decoder, Message, Polarity, Repairs }
+
+const a = "The bridge is out"
+const b = "Send rice"
+
+fn clean(text: Str, level: i8 = 100) -> List<i8> {
+  radiolink.encode(text, 32).map(bit => if bit { level } else { -level })
+}
+
+fn front(text: Str) -> List<i8> { channel.keeping(clean(text), 64, 364) }
+fn back(text: Str) -> List<i8> { channel.keeping(clean(text), 388, 688) }
+fn zeros(count: Size) -> List<i8> { List.filled(count, i8(0)) }
+fn inverted_and_unmarked(values: [i8]) -> List<i8> { zeros(64) + values[64..].map(value => -value) }
+
+// Returns each message with the number of its push, counted from 1.
+fn deliveries(hold: Int, stream: [i8]) -> List<(Int, Message)> {
+  var decoder = Decoder.with_hold(32, hold), found = List<(Int, Message)>()
+  for at, value in stream + zeros(688) {
+    if decoder.push(value) is some(message) { found.push((at + 1, message)) }
+  }
+
+  found
+}
+
+fn made(text: Str, frame_count: Int = 1, filled: Size = 0, corrected: Size = 0) -> Message {
+  repairs = Repairs { corrected, filled }
+  Message { bytes: copy text.bytes, polarity: :upright, repairs, frame_count }
+}
+
+fn repeated(text: Str) -> Message { Message { ..made(text), is_repeat: true } }
+
+test "a bad hold is refused, but a bad capacity first" {
+  hold = each(-1, 4, Int.min_value(), Int.max_value())
+  expect Decoder.with_hold(32, hold) fails :bad_hold
+  expect Decoder.with_hold(each(0, 65_536), hold) fails :bad_capacity
+}
+
+test "two halves make a message, and are then forgotten" {
+  stream = front(a) + back(a) + back(a)
+  expect deliveries(each(1, 3), stream) == [(1376, made(a, 2, 324))]
+  expect deliveries(0, stream).is_empty()
+
+  var decoder = Decoder.new(32)
+  expect stream.filter_map(value => decoder.push(value)).is_empty()
+}
+
+test "a frame with no marker counts in either polarity, whether it's the newest or held" {
+  expect deliveries(1, front(a) + inverted_and_unmarked(back(a)))
+    == [(1376, Message { ..made(a, 2, 388), polarity: :inverted })]
+  expect deliveries(1, clean(b) + inverted_and_unmarked(front(a)) + back(a))
+    == [(688, made(b)), (2064, made(a, 2, 324))]
+}
+
+test "a good frame may come between copies, and a combined message may be repeated" {
+  stream = front(a) + clean(b) + back(a) + clean(a)
+  expect deliveries(1, stream) == [(1376, made(b)), (2064, made(a, 2, 324)), (2752, repeated(a))]
+  expect deliveries(0, stream) == [(1376, made(b)), (2752, made(a))]
+}
+
+test "the copies of two messages may take turns, if there's room for both" {
+  stream = front(a) + front(b) + back(a) + back(b)
+  expect deliveries(each(2, 3), stream) == [(2064, made(a, 2, 324)), (2752, made(b, 2, 324))]
+  expect deliveries(1, stream).is_empty()
+}
+
+test "four frames can make one message" {
+  stream = [64, 164, 264, 364].flat_map(start => channel.keeping(clean(a), start, start + 100))
+  expect deliveries(3, stream) == [(2752, made(a, 4, 524))]
+  expect deliveries(2, stream).is_empty()
+}
+
+test "two frames outvote a third, however strong or weak they all are" {
+  level = each(i8(127), 1)
+  stream = [64, 272, 480].flat_map(start => {
+    var values = clean(a, level)
+    for edit value in values[start..start + 208] { value = -value }
+    values
+  })
+
+  expect deliveries(2, stream) == [(2064, made(a, 3, corrected: 208))]
+  expect deliveries(1, stream).is_empty()
+}
+
+test "a frame is held for 16 frames' time, and no longer" {
+  expect deliveries(1, front(a) + zeros(10_320) + back(a)) == [(11_696, made(a, 2, 324))]
+  expect deliveries(1, front(a) + zeros(10_321) + back(a)).is_empty()
+}
+
+test "so is a delivery, whatever the hold" {
+  hold = each(0, 1)
+  expect deliveries(hold, clean(a) + zeros(10_320) + clean(a))
+    == [(688, made(a)), (11_696, repeated(a))]
+  expect deliveries(hold, clean(a) + zeros(10_321) + clean(a))
+    == [(688, made(a)), (11_697, made(a))]
+}
+
+test "a marker with no body doesn't push out a held frame" {
+  expect deliveries(1, front(a) + channel.keeping(clean(b), 0, 0) + back(a))
+    == [(2064, made(a, 2, 324))]
+}
+
+test "a combined frame is sighted, so the next is due" {
+  stream = front(a) + zeros(688) + inverted_and_unmarked(back(a)) + zeros(64) + clean(b)[64..]
+  expect deliveries(1, stream).map(((push, _)) => push) == [2064, 2752]
+  expect deliveries(0, stream).is_empty()
+}
+
+// A deviation of 0.9 flips two bits in fifteen.
+test "noise that loses nearly every frame loses few that are sent twice" {
+  (hold, fewest, most) = each((0, 0, 1), (1, 19, 20))
+  var rng = random.new(5), decoder = Decoder.with_hold(160, hold), arrived = 0
+  for number in 0..20 {
+    text = "message {number}"
+    var values = channel.clean(radiolink.encode(text, 160)).repeat(2)
+    channel.add_noise(edit values, 0.9, edit rng)
+    arrived += Int(
+      values.filter_map(value => decoder.push(value)).any(it => it.bytes == text.bytes)
+    )
+  }
+
+  expect fewest <= arrived <= most
+}
