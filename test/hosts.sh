@@ -55,6 +55,60 @@ for mode in send receive; do
   done
 done
 
+echo "So is a bad number of copies, or a bad hold."
+refused() {
+  status=0
+  ./relay "$@" < lines > air 2> log || status=$?
+  test "$status" = 2
+  test ! -s air
+}
+for copies in 0 5 -1 4294967297 two 2x ""; do refused send 32 "$copies"; done
+for hold in -1 4 4294967297 one 1x ""; do refused receive 32 "$hold"; done
+for mode in send receive; do refused "$mode" 32 1 1; done
+
+echo "Each line's frame is sent as many times in a row as was asked."
+echo 'The bridge is out' > line
+./relay send 32 < line > once
+echo 'Send rice' | ./relay send 32 > other
+./relay send 32 1 < line | cmp - once
+./relay send 32 2 < line > twice
+test "$(wc -c < twice)" = 1376
+cat once once once once other other other other > expected
+{ cat line; echo 'Send rice'; } | ./relay send 32 4 | cmp - expected
+
+echo "A repeat is printed, and is only logged as one if a hold was given."
+cat line line > expected
+intact='  upright, 0 bits corrected, 0 filled'
+for hold in 0 1; do
+  ./relay receive 32 "$hold" < twice 2> log | cmp - expected
+  printf '%s\n' "$intact" "$intact, repeat" | cmp - log
+done
+./relay receive 32 < twice 2> log | cmp - expected
+printf '%s\n' "$intact" "$intact" | cmp - log
+
+# Takes a frame's file, and gives its marker and its values from $2 up to $3, with zeros between.
+keeping() {
+  head -c 64 "$1"
+  head -c $(($2 - 64)) /dev/zero
+  head -c "$3" "$1" | tail -c +$(($2 + 1))
+  head -c $(($(wc -c < "$1") - $3)) /dev/zero
+}
+
+echo "Damaged copies are combined if there's a hold, and the log says how many."
+{ keeping once 64 364; keeping once 388 688; } > halves
+./relay receive 32 1 < halves 2> log | cmp - line
+echo '  upright, 0 bits corrected, 324 filled, 2 frames' | cmp - log
+./relay receive 32 < halves 2>&1 | cmp - /dev/null
+for start in 64 164 264 364; do keeping once "$start" $((start + 100)); done > quarters
+cat once quarters | ./relay receive 32 3 2> log | cmp - expected
+printf '%s\n' "$intact" '  upright, 0 bits corrected, 524 filled, 4 frames, repeat' | cmp - log
+
+echo "The largest message comes back from four damaged copies."
+./relay send 65535 4 < largest | head -c 1048736 > once
+for start in 64 163000 326000 489000; do keeping once "$start" $((start + 163000)); done |
+  ./relay receive 65535 3 2> log | cmp - largest
+echo '  upright, 0 bits corrected, 885672 filled, 4 frames' | cmp - log
+
 # Gives a file's contents over and over, as a radio that never stops would.
 forever() { while cat "$1"; do :; done 2> /dev/null; }
 

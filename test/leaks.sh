@@ -30,6 +30,12 @@ printf 'नमस्ते\n\nthe bridge is out\n' > lines
 checked 0 ./relay send 32 < lines > air
 checked 0 ./relay receive 32 < air > received 2> log
 cmp received lines
+checked 0 ./relay send 32 2 < lines > twice
+{ head -c 364 twice; head -c 324 /dev/zero; head -c 64 twice; head -c 324 /dev/zero; } > faded
+tail -c +1077 twice >> faded
+checked 0 ./relay receive 32 3 < faded > received 2> log
+grep -q ', 2 frames$' log
+checked 2 ./relay receive 32 4 < air 2> log
 checked 1 ./relay send 8 < lines > air 2> log
 checked 2 ./relay send 0 < lines 2> log
 checked 2 ./relay receive 0 < air 2> log

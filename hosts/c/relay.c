@@ -1,8 +1,8 @@
 // A small relay, with standard input and output in place of the radio. The "air" between the two
 // ends has one signed byte for each bit, which is the confidence that a radio would report.
 //
-//   relay send CAPACITY     turns each line into a frame
-//   relay receive CAPACITY  prints each message as a line, and its repairs to standard error
+//   relay send CAPACITY [COPIES]   turns each line into a frame, and sends it that many times
+//   relay receive CAPACITY [HOLD]  prints each message as a line, and its repairs to standard error
 #define _POSIX_C_SOURCE 200809L
 #include <inttypes.h>
 #include <stdio.h>
@@ -10,19 +10,22 @@
 #include <string.h>
 #include "radiolink.h"
 
-enum { STRENGTH = 100, USAGE_ERROR = 2 };
+enum { STRENGTH = 100, MAX_COPIES = 4, USAGE_ERROR = 2 };
 
 static int usage(void) {
-  fprintf(stderr, "usage: relay send|receive CAPACITY, which is from 1 to %d bytes\n",
-          radiolink_max_capacity);
+  fprintf(stderr,
+          "usage: relay send CAPACITY [COPIES], or relay receive CAPACITY [HOLD]\n"
+          "CAPACITY is from 1 to %d bytes, COPIES from 1 to %d, and HOLD from 0 to %d\n",
+          radiolink_max_capacity, MAX_COPIES, radiolink_max_hold);
   return USAGE_ERROR;
 }
 
 // A radio's stream never ends, so a failure can't wait until then to be reported.
 static bool has_failed(void) { return ferror(stdin) || ferror(stdout); }
 
-static int send_lines(int64_t capacity) {
+static int send_lines(int64_t capacity, int64_t copies) {
   if (radiolink_frame_size(capacity).kind == radiolink_IntOrProblem_failed) return usage();
+  if (copies < 1 || copies > MAX_COPIES) return usage();
 
   int status = EXIT_SUCCESS;
   char *line = NULL;
@@ -38,7 +41,9 @@ static int send_lines(int64_t capacity) {
       continue;
     }
 
-    for (size_t i = 0; i < bits.ok.size; i++) putchar(bits.ok.data[i] ? STRENGTH : -STRENGTH);
+    for (int64_t copy = 0; copy < copies; copy++) {
+      for (size_t i = 0; i < bits.ok.size; i++) putchar(bits.ok.data[i] ? STRENGTH : -STRENGTH);
+    }
     fflush(stdout);
     radiolink_drop_BoolList(&bits.ok);
   }
@@ -47,46 +52,63 @@ static int send_lines(int64_t capacity) {
   return status;
 }
 
-static void print_message(const radiolink_Message *message) {
+static void print_message(const radiolink_Message *message, bool logs_repeats) {
   if (message->bytes.size > 0) fwrite(message->bytes.data, 1, message->bytes.size, stdout);
   putchar('\n');
   fflush(stdout);
   if (ferror(stdout)) return;
-  fprintf(stderr, "  %s, %" PRId64 " bits corrected, %" PRId64 " filled\n",
+
+  char frames[32] = "";
+  if (message->frame_count > 1) {
+    snprintf(frames, sizeof frames, ", %" PRId64 " frames", message->frame_count);
+  }
+  fprintf(stderr, "  %s, %" PRId64 " bits corrected, %" PRId64 " filled%s%s\n",
           message->polarity == radiolink_Polarity_inverted ? "inverted" : "upright",
-          message->repairs.corrected, message->repairs.filled);
+          message->repairs.corrected, message->repairs.filled, frames,
+          logs_repeats && message->is_repeat ? ", repeat" : "");
 }
 
-static void hear(radiolink_Decoder *decoder, int8_t confidence) {
+static void hear(radiolink_Decoder *decoder, int8_t confidence, bool logs_repeats) {
   radiolink_MessageOrNone message = radiolink_Decoder_push(decoder, confidence);
   if (!message.is_some) return;
-  print_message(&message.value);
+  print_message(&message.value, logs_repeats);
   radiolink_drop_Message(&message.value);
 }
 
-static int receive_messages(int64_t capacity) {
-  radiolink_DecoderOrProblem made = radiolink_Decoder_new(capacity);
+static int receive_messages(int64_t capacity, int64_t hold, bool logs_repeats) {
+  radiolink_DecoderOrProblem made = radiolink_Decoder_with_hold(capacity, hold);
   if (made.kind == radiolink_DecoderOrProblem_failed) return usage();
 
   radiolink_Decoder *decoder = &made.ok;
-  for (int byte; !has_failed() && (byte = getchar()) != EOF;) hear(decoder, (int8_t)byte);
+  for (int byte; !has_failed() && (byte = getchar()) != EOF;) {
+    hear(decoder, (int8_t)byte, logs_repeats);
+  }
 
   // A frame that a slip or the end of the input cut short is still waiting for its last bits.
-  for (int64_t left = radiolink_frame_size(capacity).ok; left > 0; left--) hear(decoder, 0);
+  for (int64_t left = radiolink_frame_size(capacity).ok; left > 0; left--) {
+    hear(decoder, 0, logs_repeats);
+  }
 
   radiolink_drop_Decoder(decoder);
   return EXIT_SUCCESS;
 }
 
-int main(int argc, char **argv) {
-  if (argc != 3) return usage();
+static bool parse_number(const char *text, int64_t *number) {
   char *end;
-  int64_t capacity = strtoll(argv[2], &end, 10);
-  if (*end != '\0') return usage();
+  *number = strtoll(text, &end, 10);
+  return end != text && *end == '\0';
+}
+
+int main(int argc, char **argv) {
+  if (argc != 3 && argc != 4) return usage();
+  bool has_option = argc == 4;
+  int64_t capacity, option = 0;
+  if (!parse_number(argv[2], &capacity)) return usage();
+  if (has_option && !parse_number(argv[3], &option)) return usage();
 
   int status;
-  if (strcmp(argv[1], "send") == 0) status = send_lines(capacity);
-  else if (strcmp(argv[1], "receive") == 0) status = receive_messages(capacity);
+  if (strcmp(argv[1], "send") == 0) status = send_lines(capacity, has_option ? option : 1);
+  else if (strcmp(argv[1], "receive") == 0) status = receive_messages(capacity, option, has_option);
   else return usage();
 
   // If getline runs out of memory, it stops short of the end without marking an error.
