@@ -7,8 +7,11 @@
 #include "check.h"
 #include "radiolink.h"
 
-// README.md promises this many bytes for each bit of a frame, including what a push borrows.
-enum { BYTES_PER_BIT = 12, MARKER_SIZE = 64, STRENGTH = 100 };
+// At each hold, README.md promises this many bytes for each bit of a frame, including what a push
+// borrows.
+static const size_t bytes_per_bit[] = {12, 16, 17, 18};
+
+enum { MARKER_SIZE = 64, STRENGTH = 100 };
 
 // Each block begins with its size.
 typedef union {
@@ -40,29 +43,35 @@ static void release(void *block) {
   free(header);
 }
 
-typedef enum { FRAMES, INVERTED, UNMARKED, BODILESS, MARKERS, STATIC, SILENCE, KIND_COUNT } Kind;
+typedef enum {
+  FRAMES, INVERTED, UNMARKED, FRONT, BACK, BODILESS, MARKERS, STATIC, SILENCE, KIND_COUNT
+} Kind;
 
 // Returns the value at one position of a frame's time.
-static int8_t heard(Kind kind, const bool *frame, size_t at) {
-  int8_t clean = frame[kind == MARKERS ? at % MARKER_SIZE : at] ? STRENGTH : -STRENGTH;
+static int8_t heard(Kind kind, radiolink_BoolList frame, size_t marker_count, size_t at) {
+  size_t piece = (frame.size - MARKER_SIZE) * 2 / 5;
+  int8_t clean = frame.data[kind == MARKERS ? at % MARKER_SIZE : at] ? STRENGTH : -STRENGTH;
   switch (kind) {
     case INVERTED: return -clean;
     case UNMARKED: return at < MARKER_SIZE ? 0 : clean;
+    case FRONT: return at < MARKER_SIZE + piece ? clean : 0;
+    case BACK: return at < MARKER_SIZE || at >= frame.size - piece ? clean : 0;
     case BODILESS: return at < MARKER_SIZE ? clean : 0;
-    case MARKERS: return at < 40 * MARKER_SIZE ? clean : 0;  // Each costs two whole decodings.
+    case MARKERS: return at < marker_count * MARKER_SIZE ? clean : 0;
     case STATIC: return (int8_t)rand();
     case SILENCE: return 0;
     default: return clean;
   }
 }
 
-static void listen(int64_t capacity, long round_count) {
+// Each marker costs whole decodings, and more of them at a higher hold.
+static void listen(int64_t capacity, int64_t hold, long round_count, size_t marker_count) {
   static uint8_t text[radiolink_max_capacity];
   radiolink_BoolListOrProblem frame = radiolink_encode((radiolink_Bytes){text, capacity}, capacity);
   CHECK(frame.kind == radiolink_BoolListOrProblem_ok);
   size_t without_decoder = peak = held;
 
-  radiolink_DecoderOrProblem decoder = radiolink_Decoder_new(capacity);
+  radiolink_DecoderOrProblem decoder = radiolink_Decoder_with_hold(capacity, hold);
   CHECK(decoder.kind == radiolink_DecoderOrProblem_ok);
   size_t when_new = held;
   CHECK(when_new > without_decoder);  // Otherwise nothing is being counted.
@@ -70,7 +79,7 @@ static void listen(int64_t capacity, long round_count) {
   long delivered = 0;
   for (long turn = 0; turn < round_count * KIND_COUNT; turn++) {
     for (size_t at = 0; at < frame.ok.size; at++) {
-      int8_t value = heard((Kind)(turn % KIND_COUNT), frame.ok.data, at);
+      int8_t value = heard((Kind)(turn % KIND_COUNT), frame.ok, marker_count, at);
       radiolink_MessageOrNone got = radiolink_Decoder_push(&decoder.ok, value);
       delivered += got.is_some;
       if (got.is_some) radiolink_drop_Message(&got.value);
@@ -78,10 +87,10 @@ static void listen(int64_t capacity, long round_count) {
     }
   }
 
-  printf("capacity %5ld: holds %7zu bytes, and %8zu at most\n", (long)capacity,
+  printf("capacity %5ld, hold %d: keeps %7zu bytes, and %8zu at most\n", (long)capacity, (int)hold,
          when_new - without_decoder, peak - without_decoder);
-  CHECK(delivered == 3 * round_count);
-  CHECK(peak - without_decoder <= BYTES_PER_BIT * frame.ok.size);
+  CHECK(delivered == (hold == 0 ? 3 : 4) * round_count);
+  CHECK(peak - without_decoder <= bytes_per_bit[hold] * frame.ok.size);
   radiolink_drop_Decoder(&decoder.ok);
   radiolink_drop_BoolList(&frame.ok);
   CHECK(held == 0);
@@ -90,8 +99,13 @@ static void listen(int64_t capacity, long round_count) {
 int main(void) {
   static const radiolink_Allocator counter = {allocate, allocate_zeros, resize, release};
   radiolink_use_allocator(&counter);
-  listen(1, 5000);
-  listen(160, 500);
-  listen(radiolink_max_capacity, 1);
+  listen(1, 0, 5000, 40);
+  listen(160, 0, 500, 40);
+  listen(radiolink_max_capacity, 0, 1, 40);
+  for (int64_t hold = 1; hold <= radiolink_max_hold; hold++) {
+    listen(1, hold, 500, 40);
+    listen(160, hold, 10, 40);
+    listen(radiolink_max_capacity, hold, 1, 1);
+  }
   return 0;
 }
