@@ -146,7 +146,38 @@ pub fn repairs_an_unmarked_frame(
   latest
 }
 
-// A run of clean frames gives its messages and no others, once each, in order and with no repairs.
+// Holding frames never costs a message. Whatever comes out at hold 0 comes out at every hold, on
+// the same push, with the same bytes, polarity and repair counts.
+pub fn holding_costs_nothing(capacity: Capacity, hold: Int, stream: [i8]) -> Bool {
+  proved require 0 <= hold <= 3
+
+  claim succeeds and result
+
+  var plain = Decoder.new(capacity), holding = Decoder.with_hold(capacity, hold)
+  for value in stream {
+    invariant plain.capacity == capacity and holding.capacity == capacity and plain.hold() == 0
+    invariant plain.heard() == holding.heard()
+
+    // Combining only adds sightings, so every frame that's due without it is due with it.
+    invariant every age in 0..2 * frame.size(capacity) {
+      if plain.was_sighted(age) { holding.was_sighted(age) }
+    }
+
+    found = holding.push(value)
+    expected = plain.push(value) else continue
+    message = found else return false
+    if message.bytes != expected.bytes
+        or message.polarity != expected.polarity
+        or message.repairs != expected.repairs {
+      return false
+    }
+  }
+
+  true
+}
+
+// At hold 0, a run of clean frames gives its messages and no others, once each, in order and with
+// no repairs.
 //
 // That needs one condition: no stretch of a frame's size that straddles two frames, or the first
 // frame and what came before it, passes its checksum. Messages can be crafted to break that, and
@@ -159,6 +190,7 @@ pub fn receives_a_clean_run(
 ) -> List<Message> {
   spec capacity = old decoder.capacity
 
+  proved require decoder.hold() == 0
   proved require frames.size == messages.size and polarities.size == messages.size
   proved require every number, bytes in messages {
     bytes.size <= capacity
@@ -193,11 +225,12 @@ fn receives_a_clean_frame(
   received: [i8],
   polarity: Polarity,
 ) -> List<Message> {
-  proved require bytes.size <= decoder.capacity
+  proved require bytes.size <= decoder.capacity and decoder.hold() == 0
   proved require is_clean(received, frame.encode(bytes, decoder.capacity), polarity)
   proved require hides_no_frame(decoder.heard(), received, decoder.capacity)
 
   claim decoder.capacity == old decoder.capacity and decoder.heard() == received
+  claim decoder.hold() == 0
   claim result.size == 1 and is_intact(result[0], bytes, polarity)
 
   proof frame.clean_frame_is_read(bytes, decoder.capacity, received, polarity)

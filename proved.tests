@@ -11,6 +11,9 @@ test "real frames meet the conditions of the proved rules" {
   var decoder = Decoder.new(4)
   expect delivers_a_clean_frame(edit decoder, "yak", received, polarity)
   expect outlasts_a_damaged_marker(edit decoder, List.filled(received.size, i8(0)), received)
+
+  halves = channel.keeping(received, 64, 140) + channel.keeping(received, 164, 240)
+  expect holding_costs_nothing(4, each(0..=3), halves + received)
 }
 
 test "so do frames with as much damage as is proved" (seed: u32, polarity: Polarity) {
@@ -57,7 +60,7 @@ test "a run of real frames hides no other, even if they're equal or empty" {
 }
 
 // This shows that the condition is needed. Every stage of encoding is linear, so these messages
-// came from solving for a third frame at bit 308. See the first question in NOTES.md.
+// came from solving for a third frame at bit 308. See rule 1 in NOTES.md.
 test "two crafted frames can hide a third, which is delivered between them" {
   [first, hidden, second] = [
     "a8a73654e2f809e1d23e7f04be2785e7eb0fd0284ef8151d4de1a6a25a2419b8",

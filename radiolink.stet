@@ -11,12 +11,11 @@ import ./confidence
 import ./frame
 import ./marker
 import ./packet
-import ./shelf { Shelf }
+import ./shelf { Entry, Shelf }
 import ./sync { Sync }
 import ./window { Window }
 
 pub type FrameCount = combine.FrameCount
-
 pub type Lock = sync.Lock
 pub type Polarity = confidence.Polarity
 pub type Repairs = frame.Repairs
@@ -69,7 +68,7 @@ pub data Message {
   polarity: Polarity,
   repairs: Repairs,
   // How many frames made it, from 1 to 4.
-  frame_count: combine.FrameCount = 1,
+  frame_count: FrameCount = 1,
   // Whether one of the last four deliveries had these bytes, at most 16 frames' time before.
   is_repeat: Bool = false,
 }
@@ -88,7 +87,9 @@ pub type Decoder {
     and sync.period == recent.size
     and held.width == recent.size
     and held.room() <= max_hold
+    and held.lifetime == 16 * recent.size
     and delivered.width == capacity + packet.overhead
+    and delivered.room() == 4
 
 // The last frame's worth of values that were pushed, oldest first.
 pub spec fn Decoder.heard(self) -> [i8] { @recent.items() }
@@ -96,11 +97,47 @@ pub spec fn Decoder.heard(self) -> [i8] { @recent.items() }
 // Whether a frame ended `age` values ago, as shown by its marker or its checksum.
 pub spec fn Decoder.was_sighted(self, age: Int) -> Bool { @sync.was_sighted(age) }
 
+// How many failed frames it keeps.
+pub spec fn Decoder.hold(self) -> Int { @held.room() }
+
+// The failed frames that the next push can use, oldest first.
+spec fn Decoder.held_frames(self) -> [Entry<i8>] { @held.entries() }
+
+// Whether it holds just those of these frames that ended less than 16 frames' time ago.
+spec fn Decoder.still_holds(self, frames: [Entry<i8>]) -> Bool {
+  @held.has_aged(frames, @held.entries())
+}
+
+// Whether a frame can't be repaired alone, and has a body that isn't all zeros.
+spec fn is_beyond_repair(received: [i8], capacity: Capacity) -> Bool {
+  received.size == frame.size(capacity)
+    and frame.decode(received, capacity, :upright) is none
+    and frame.decode(received, capacity, :inverted) is none
+    and received[marker.size..].any(value => value != 0)
+}
+
+// Whether two messages have the same bytes, polarity, repairs and number of frames.
+spec fn Message.is_like(self, other: Message) -> Bool {
+  @bytes == other.bytes
+    and @polarity == other.polarity
+    and @repairs == other.repairs
+    and @frame_count == other.frame_count
+}
+
+spec fn Message.is_from(self, reading: combine.Reading) -> Bool {
+  @bytes == reading.bytes
+    and @polarity == reading.selection.newest
+    and @repairs == reading.repairs
+    and @frame_count == 1 + reading.selection.held.count(part => part is not none)
+}
+
 // Returns a decoder that has heard nothing yet, and that holds no failed frames.
 export fn Decoder.new(capacity: Int) -> Decoder fails Problem {
   claim fails == not 1 <= capacity <= 65_535
   claim if succeeds { result.capacity == capacity and result.lock() is :searching }
-  claim if succeeds { result.heard().all(value => value == 0) }
+  claim if succeeds {
+    result.heard().all(value => value == 0) and result.hold() == 0
+  }
 
   Decoder.with_hold(capacity, 0)
 }
@@ -108,6 +145,11 @@ export fn Decoder.new(capacity: Int) -> Decoder fails Problem {
 // Returns a decoder that keeps up to `hold` failed frames, and combines them with later copies.
 export fn Decoder.with_hold(capacity: Int, hold: Int) -> Decoder fails Problem {
   claim succeeds == (1 <= capacity <= 65_535 and 0 <= hold <= 3)
+  claim if fails {
+    if 1 <= capacity <= 65_535 { fails :bad_hold } else { fails :bad_capacity }
+  }
+
+  claim if succeeds { result.hold() == hold and result.held_frames().is_empty() }
   claim if succeeds { result.capacity == capacity and result.lock() is :searching }
   claim if succeeds { result.heard().all(value => value == 0) }
 
@@ -131,8 +173,10 @@ export fn Decoder.with_hold(capacity: Int, hold: Int) -> Decoder fails Problem {
 export fn Decoder.push(edit self, value: i8) -> Message? {
   spec period = frame.size(old @capacity)
   spec was_due = (old self).was_sighted(period - 1) or (old self).was_sighted(2 * period - 1)
+  spec held = (old self).held_frames()
 
   claim terminates
+  claim @hold() == (old self).hold()
   claim @capacity == old @capacity and @heard() == (old self).heard()[1..] + [value]
 
   // Nothing piles up from one push to the next, since these fields have fixed sizes.
@@ -146,8 +190,19 @@ export fn Decoder.push(edit self, value: i8) -> Message? {
 
   // Nothing is delivered that failed its checksum, and its repairs are counted exactly.
   claim if result is some(message) {
-    packet.carries(frame.likeliest_packet(@heard(), message.polarity), message.bytes)
-      and message.repairs.counts(@heard(), frame.encode(message.bytes, @capacity), message.polarity)
+    if message.frame_count == 1 {
+      packet.carries(frame.likeliest_packet(@heard(), message.polarity), message.bytes)
+    } else {
+      combine.best_reading(@heard(), held, @capacity) is some(reading)
+        and packet.carries(
+          frame.likeliest_packet(combine.add_up(reading.selection, @heard(), held), :upright),
+          message.bytes,
+        )
+    }
+  }
+
+  claim if result is some(message) {
+    message.repairs.counts(@heard(), frame.encode(message.bytes, @capacity), message.polarity)
   }
 
   // A frame is sighted by its marker or its checksum, and remembered for two frames' time.
@@ -157,7 +212,32 @@ export fn Decoder.push(edit self, value: i8) -> Message? {
   // Only a frame that's marked or due is delivered, and just as it was decoded.
   claim if result is some(message) {
     (frame.has_marker(@heard()) or was_due)
-      and frame.decode(@heard(), @capacity, message.polarity) == message.bytes
+      and if message.frame_count == 1 {
+        frame.decode(@heard(), @capacity, message.polarity) == message.bytes
+      } else {
+        is_beyond_repair(@heard(), @capacity) and message.frame_count <= 1 + @hold()
+      }
+  }
+
+  // What a frame gives alone doesn't depend on anything that's held.
+  claim if frame.has_marker(@heard()) or was_due {
+    if read_alone(@heard(), @capacity, marker.recognize(@heard()[..marker.size])) is some(alone) {
+      result is some(message) and message.is_like(alone)
+    } else {
+      if result is some(message) { message.frame_count > 1 }
+    }
+  }
+
+  // A failed frame gives its best reading, and just the frames in that are forgotten. If there's
+  // none, it's held. Nothing else changes what's held, but time.
+  claim if not ((frame.has_marker(@heard()) or was_due) and is_beyond_repair(@heard(), @capacity)) {
+    @still_holds(held)
+  } else if combine.best_reading(@heard(), held, @capacity) is some(reading) {
+    result is some(message)
+      and message.is_from(reading)
+      and @still_holds(reading.selection.others(held))
+  } else {
+    result is none and @still_holds(@held.adding(held, @heard()))
   }
 
   // A frame that's marked or due is delivered if it can be repaired, in either polarity.
@@ -185,25 +265,24 @@ export fn Decoder.push(edit self, value: i8) -> Message? {
   }
 
   @recent.push(value)
-  @held.advance()
-  @delivered.advance()
   received = @recent.items()
 
   // Every position is searched, even when locked, so nothing earlier can hide a frame.
   marked = marker.recognize(received[..marker.size])
-  if marked is none and not @sync.is_frame_due() {
-    @sync.advance(false)
-    return none
+  var message = if marked is not none or @sync.is_frame_due() {
+    // A frame is read alone first, so that nothing that's held can change what it gives.
+    read_alone(received, @capacity, marked) else combine_or_hold(edit @held, received, @capacity)
+  } else {
+    none
   }
 
-  // A frame is read alone first, so that nothing that's held can change what it gives.
-  var message =
-    read_alone(received, @capacity, marked) else combine_or_hold(edit @held, received, @capacity)
   if edit message is some(found) {
     found.is_repeat = remember(edit @delivered, found.bytes, @capacity)
   }
 
   @sync.advance(marked is not none or message is not none)
+  @held.advance()
+  @delivered.advance()
   message
 }
 
@@ -219,7 +298,28 @@ export fn Decoder.lock(self) -> Lock {
 
 // Returns the message that a frame beyond repair makes with held ones, or else holds it.
 fn combine_or_hold(edit held: Shelf<i8>, received: [i8], capacity: Capacity) -> Message? {
+  spec before = (old held).entries()
+
   require received.size == frame.size(capacity), held.width == received.size
+  require held.room() <= max_hold
+
+  claim held.width == old held.width and held.lifetime == old held.lifetime
+  claim held.room() == (old held).room()
+  claim if result is some(message) {
+    1 < message.frame_count <= 1 + held.room()
+      and message.bytes.size <= capacity
+      and message.repairs.counts(received, frame.encode(message.bytes, capacity), message.polarity)
+  }
+
+  claim if not received[marker.size..].any(value => value != 0) {
+    result is none and identical(held.entries(), before)
+  } else if combine.best_reading(received, before, capacity) is some(reading) {
+    result is some(message)
+      and message.is_from(reading)
+      and identical(held.entries(), reading.selection.others(before))
+  } else {
+    result is none and identical(held.entries(), held.adding(before, received))
+  }
 
   if received[marker.size..].all(value => value == 0) { return none }
   reading = combine.best_reading(received, held.entries(), capacity) else {
@@ -227,7 +327,7 @@ fn combine_or_hold(edit held: Shelf<i8>, received: [i8], capacity: Capacity) -> 
     return none
   }
 
-  for index in reverse 0..held.entries().size {
+  for index in reverse 0..max_hold {
     if reading.selection.has(index) { held.remove(index) }
   }
 
@@ -243,6 +343,8 @@ fn combine_or_hold(edit held: Shelf<i8>, received: [i8], capacity: Capacity) -> 
 fn remember(edit delivered: Shelf<u8>, bytes: [u8], capacity: Capacity) -> Bool {
   require bytes.size <= capacity, delivered.width == capacity + packet.overhead
 
+  claim delivered.width == old delivered.width and delivered.room() == (old delivered).room()
+
   packed = packet.pack(bytes, capacity)
   is_repeat = delivered.entries().any(earlier => earlier.items == packed)
   delivered.add(packed)
@@ -251,6 +353,34 @@ fn remember(edit delivered: Shelf<u8>, bytes: [u8], capacity: Capacity) -> Bool 
 
 fn read_alone(received: [i8], capacity: Capacity, marked: Polarity?) -> Message? {
   require received.size == frame.size(capacity)
+
+  claim (result is none)
+    == (frame.decode(received, capacity, :upright) is none
+      and frame.decode(received, capacity, :inverted) is none)
+  claim if result is some(message) {
+    frame.decode(received, capacity, message.polarity) == message.bytes
+      and packet.carries(frame.likeliest_packet(received, message.polarity), message.bytes)
+      and message.bytes.size <= capacity
+      and message.frame_count == 1
+      and message.repairs.counts(received, frame.encode(message.bytes, capacity), message.polarity)
+  }
+
+  claim if marked is some(polarity) and frame.decode(received, capacity, polarity) is some(bytes) {
+    result is some(message) and message.bytes == bytes and message.polarity == polarity
+  }
+
+  claim if result is some(message) and marked is none {
+    every polarity: Polarity {
+      if frame.decode(received, capacity, polarity) is some(bytes) {
+        message.repairs.corrected <= confidence.wrong_count(
+          received,
+          frame.encode(bytes, capacity),
+          polarity,
+          received.size,
+        )
+      }
+    }
+  }
 
   polarity = marked else return read_unmarked(received, capacity)
   read_marked(received, capacity, polarity)

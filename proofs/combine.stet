@@ -1,0 +1,20 @@
+// Why no selection is missed.
+
+part of combine
+
+spec fn position(selection: Selection) -> Int {
+  claim 0 <= result < 54
+
+  27 * Int(selection.newest)
+    + 9 * digit(selection.held[2])
+    + 3 * digit(selection.held[1])
+    + digit(selection.held[0])
+}
+
+spec fn digit(part: Polarity?) -> Int {
+  if part is some(polarity) { 1 + Int(polarity) } else { 0 }
+}
+
+proof fn is_listed(selection: Selection) {
+  claim selections[position(selection)] == selection by { cases position(selection) }
+}
