@@ -122,10 +122,6 @@ pub fn best_reading(newest: [i8], held: [Entry<i8>], capacity: Capacity) -> Read
 
   var best: Reading? = none
   for done, selection in selections {
-    invariant if best is some(rival) {
-      try_selection(rival.selection, newest, held, capacity) == rival
-    }
-
     invariant every i in 0..done {
       if try_selection(selections[i], newest, held, capacity) is some(other) {
         best is some(rival) and not beats(other, rival)
@@ -204,18 +200,8 @@ pub fn add_up(selection: Selection, newest: [i8], held: [Entry<i8>]) -> List<Sum
 
   var sums = newest.map(value => Sum { total: as_upright(value, selection.newest) })
   for index, part in selection.held {
-    invariant sums.size == newest.size
-    invariant every i in 0..sums.size { sums[i].total == total(selection, newest, held, i, index) }
-
     polarity = part else continue
-    for at, value in held[index].items {
-      invariant sums.size == newest.size
-      invariant every i in 0..sums.size {
-        sums[i].total == total(selection, newest, held, i, index + Int(i < at))
-      }
-
-      sums[at].total += as_upright(value, polarity)
-    }
+    for at, value in held[index].items { sums[at].total += as_upright(value, polarity) }
   }
 
   sums

@@ -155,7 +155,6 @@ pub fn holding_costs_nothing(capacity: Capacity, hold: Int, stream: [i8]) -> Boo
 
   var plain = Decoder.new(capacity), holding = Decoder.with_hold(capacity, hold)
   for value in stream {
-    invariant plain.capacity == capacity and holding.capacity == capacity and plain.hold() == 0
     invariant plain.heard() == holding.heard()
 
     // Combining only adds sightings, so every frame that's due without it is due with it.

@@ -102,12 +102,5 @@ internal fn Shelf.advance(edit self) {
     @remove(0)
   }
 
-  spec kept = @entries()
-  for index in 0..@count {
-    invariant every i in 0..@count {
-      identical(@slots[i].items, kept[i].items) and @slots[i].age == kept[i].age + Int(i < index)
-    }
-
-    @slots[index].age += 1
-  }
+  for index in 0..@count { @slots[index].age += 1 }
 }

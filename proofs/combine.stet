@@ -15,6 +15,4 @@ spec fn digit(part: Polarity?) -> Int {
   if part is some(polarity) { 1 + Int(polarity) } else { 0 }
 }
 
-proof fn is_listed(selection: Selection) {
-  claim selections[position(selection)] == selection by { cases position(selection) }
-}
+proof fn is_listed(selection: Selection) { claim selections[position(selection)] == selection }
