@@ -3,7 +3,8 @@
 Carries short messages over a radio link that fades, slips and inverts. It's a library for a C relay
 daemon, which keeps the radio and pushes one confidence value for each received bit. The library
 finds frame markers, works out the signal's polarity, repairs errors by Viterbi decoding, and
-returns checked messages with repair counts. It has the matching encoder too.
+returns checked messages with repair counts. It can combine damaged copies of a frame, and has the
+matching encoder too.
 
 ## Try it
 Build the library and the small relay, which uses standard input and output in place of a radio:
@@ -23,6 +24,19 @@ echo 'The bridge is out' | out/relay send 32 > out/air
 ```text
 The bridge is out
   inverted, 0 bits corrected, 150 filled
+```
+
+Send it twice, and blank too much of each copy. With a *hold* of 1, the receiver keeps the first
+copy and adds it to the second:
+
+```sh
+echo 'The bridge is out' | out/relay send 32 2 > out/air
+{ head -c 364 out/air; head -c 324 /dev/zero; head -c 64 out/air; head -c 324 /dev/zero
+  tail -c 300 out/air; } | out/relay receive 32 1
+```
+```text
+The bridge is out
+  upright, 0 bits corrected, 324 filled, 2 frames
 ```
 
 ## Call it from C
@@ -62,6 +76,40 @@ the decoder. Don't do that when values are only late, since zeros inside a frame
 missed frame, and `radiolink_frame_size` gives the bits in a frame. Use each decoder from one thread
 at a time. The generated header describes every call.
 
+## Combining copies
+On a bad night, send each frame two to four times, and make the decoder with
+`radiolink_Decoder_with_hold(capacity, hold)`. The hold, from 0 to 3, is how many failed frames it
+keeps, each for 16 frames' time. `radiolink_Decoder_new` means hold 0. When another frame fails,
+it's tried with every selection of the held ones, by adding up their confidences. At a capacity of
+160, with noise that flips two bits in 15, about 1 of 300 messages sent twice arrives at hold 0, and
+about 298 at hold 1. NOTES.md has the exact rules.
+
+A message's `frame_count` says how many frames made it, and its polarity and repair counts are those
+of the newest alone. At every hold, `is_repeat` says whether one of the last four deliveries had the
+same bytes, at most 16 frames' time before. Repeats are still delivered.
+
+**Frames have no serial number,** so those of two similar messages may combine and give either one,
+late or again, with counts from the other's frame. "Send 5 sacks" may come out when "Send 8 sacks"
+has just failed. In the noise above, that happened to about 1 pair in 70 that differed in one byte,
+and to none of 3,000 that differed in eight.
+
+Static counts too. Two frames are due after any that's sighted, and unless the radio gives zeros for
+them, they fail and are held. So send copies back to back, or use hold 3 if there's static between.
+
+| Hold | 0 | 1 | 2 | 3 |
+|-|-|-|-|-|
+| Most memory, in bytes for each bit of a frame | 12 | 16 | 17 | 18 |
+| That at a capacity of 160 | 33 KB | 44 KB | 47 KB | 49 KB |
+| That at 65,535 | 13 MB | 17 MB | 18 MB | 19 MB |
+| Most decodings of one frame | 2 | 6 | 18 | 54 |
+| Worst odds that a bad frame passes a checksum, 1 in | 2 billion | 700 million | 240 million | 80 million |
+| Most decodings that one marker causes | 6 | 16 | 46 | 136 |
+| Bits a second under jamming, at a capacity of 160 | 200,000 | 75,000 | 26,000 | 9,000 |
+| That at 65,535 | 500 | 190 | 65 | 22 |
+
+The jammer is the one that's described below, and the speeds are worked out from the decodings. At
+the largest capacity and hold, one push can take about a second.
+
 ## On the air
 A frame has 16 × capacity + 176 bits, however short its message is.
 
@@ -74,8 +122,8 @@ A frame has 16 × capacity + 176 bits, however short its message is.
 
 A fade that the radio reports as zeros can take 7/16 of a frame's body. A slip or an inversion in
 the middle of a frame loses that frame, but not the next. The checksum catches accidents, all but
-about one in four billion, and not forgeries: whoever chooses the bytes of a message can hide
-another in it.
+about one in four billion decodings, and not forgeries: whoever chooses the bytes of a message can
+hide another in it.
 
 Keep the capacity small, and pass on the radio's real confidences. These figures were measured by
 hand, with steady noise that flips one bit in 18:
@@ -87,48 +135,59 @@ hand, with steady noise that flips one bit in 18:
 | 4,096 | 89% | none |
 | 65,535 | about 10% | none |
 
-At a capacity of 160, one server core decodes about 15 million bits a second. Each marker costs up
-to six decodings of a whole frame: two at once, and two for each frame that it makes due. So a
-jammer that sends a marker every 25 bits slows that to about 200,000, and at the largest capacity to
-about 500. A decoder takes at most 12 bytes for each bit of a frame, which is about 13 MB at the
-largest capacity.
+At a capacity of 160, one server core decodes about 15 million bits a second. At hold 0, each marker
+costs up to six decodings of a whole frame: two at once, and two for each frame that it makes due.
+So a jammer that sends a marker every 25 bits slows that to about 200,000, and at the largest
+capacity to about 500.
 
 ## What's proved
 The proofs are about the Stet source, and take a frame to be what `encode` gives. They trust the
 compiler, and a C caller that keeps to the header. proved.stet has the rules that span many pushes.
+Each is for every hold, unless it says otherwise.
 
 - A clean frame comes back byte for byte, inverted or not, however weak its confidences are and
   whatever the decoder heard before it.
-- Clean frames that are sent back to back give those messages and no others, once each, in order and
-  with no repairs, as long as no stretch that straddles a frame's start passes the checksum too.
-  That ordinary messages meet that condition is only tested, and crafted ones can break it (see
-  NOTES.md). What comes out of a gap between frames, or after the last one, isn't covered.
+- At hold 0, clean frames that are sent back to back give those messages and no others, once each,
+  in order and with no repairs, as long as no stretch that straddles a frame's start passes the
+  checksum too. That ordinary messages meet that condition is only tested, and crafted ones can
+  break it (see NOTES.md). What comes out of a gap between frames, or after the last one, isn't
+  covered.
+- Whatever comes out at hold 0 comes out at every hold, on the same push, with the same bytes,
+  polarity and repair counts.
 - A *legible* marker is recognized. It may have any 12 bits wrong, however confidently, and two
   missing bits count as one wrong one. If none is wrong, any 25 are enough.
-- A frame with a legible marker and a *lightly damaged* body comes back as a clean one does. The body
-  may have any nine bits missing, any four wrong, or a mix in which a wrong bit counts as two, as
-  long as no wrong bit is more confident than any right one. confidence.stet has the general rule,
-  which weighs each bit.
-- A message is only delivered if its repaired packet passes its checksum. A packet with one damaged
-  byte never passes.
+- A frame with a legible marker and a *lightly damaged* body comes back as a clean one does. The
+  body may have any nine bits missing, any four wrong, or a mix in which a wrong bit counts as two,
+  as long as no wrong bit is more confident than any right one. confidence.stet has the general
+  rule, which weighs each bit.
+- A message is only delivered if its repaired packet passes its checksum, alone or combined. A
+  packet with one damaged byte never passes.
+- A failed frame is tried with every selection of the held frames that their markers allow, and the
+  confidences are added exactly. If any passes, the message comes from one that no other beats, by
+  the fewest corrections, the fewest frames, the most recent ones, and the newest upright.
+- A held frame goes into one message at most, since those that gave a message are forgotten. The
+  others stay for 16 frames' time and no longer, unless a newer failed frame needs the room.
 - After a frame is sighted, one damaged frame doesn't end synchronization if the following marker is
   legible and arrives where expected.
 - A frame that's due needs no marker if its body is lightly damaged. Another message can only come
   out instead if the body also passes its checksum in the wrong polarity, and that reading either
   needs no more corrections or has a recognized marker on its side.
-- A message's repair counts are exactly the bits that arrived wrong, and as zero, compared with that
-  message's frame.
-- Every capacity from 1 to 65,535 is accepted, with any message that fits, and nothing else is.
-  `frame_size` is the number of bits that `encode` gives.
+- A message's repair counts are exactly the bits that arrived wrong, and as zero, in its newest
+  frame, compared with that message's frame.
+- Every capacity from 1 to 65,535 is accepted, with any message that fits and any hold from 0 to 3,
+  and nothing else is. A bad capacity is reported before a bad hold. `frame_size` is the number of
+  bits that `encode` gives.
 - No input makes the library panic, and every push ends. Running out of memory still aborts.
 - A decoder doesn't grow, since a push changes nothing in it but buffers of a fixed size.
 
 ## What's only tested
 - The repair of heavier damage, such as the fades and noise above, and that noise is seldom taken
   for a marker. The vectorized Viterbi decoder and marker search are compared with plain versions.
+- Which messages are marked as repeats, and how much damage combining repairs. model.tests compares
+  the whole decoder with a plain one at every hold.
 - That the bits on the air are the format above. format.tests compares them with a plain encoder,
   and with frames that were recorded at capacities from 1 to 65,535.
-- That a push frees its working memory, and keeps within the 12 bytes for each bit.
+- That a push frees its working memory, and keeps within its hold's bytes for each bit.
   hosts/c/memory.c counts the built library's memory after every push.
 - The C callers. test/hosts.sh runs the relay up to the largest message, and hosts/c/soak.c, which
   sends thousands of frames through noise, fades, slips and inversions. test/leaks.sh runs both

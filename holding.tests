@@ -124,3 +124,18 @@ test "noise that loses nearly every frame loses few that are sent twice" {
 
   expect fewest <= arrived <= most
 }
+
+// These two are the limits that README.md gives.
+test "similar messages may combine, and give the older one again with the newer one's counts" {
+  (older, newer) = ("Send 5 sacks", "Send 8 sacks")
+  stream = clean(older) + front(older) + back(newer).map(value => value / 3)
+  expect deliveries(1, stream)
+    == [(688, made(older)), (2064, Message { ..made(older, 2, 324, 23), is_repeat: true })]
+}
+
+test "static in a gap fails as two frames, since they're due, and can push out a copy" {
+  var rng = random.new(6)
+  stream = front(a) + channel.static(5 * 688, edit rng) + back(a)
+  expect deliveries(2, stream).is_empty()
+  expect deliveries(3, stream) == [(7 * 688, made(a, 2, 324))]
+}
