@@ -1,7 +1,10 @@
 # Notes
 
 ## Open questions about the spec
-None.
+- Should a phantom that passes its checksum alone give its message? The ticket on pauses says that
+  no phantom does at holds 1 to 3, but hold 0 delivers it, so dropping it would break rule 8. Rule 8
+  wins: a phantom is delivered just when hold 0 would deliver it. One that's only due because of a
+  combined message is dropped as the ticket says, though delivering it too would be simpler.
 
 ## Rules that must always hold
 1. A clean transmission comes back byte for byte, whether it's inverted or not. Senders are trusted,
@@ -19,6 +22,8 @@ None.
 8. Holding frames never costs me a message. Whatever comes out at hold 0 comes out at every hold, on
    the same push, with the same bytes, polarity and repair counts.
 9. A held frame goes into one message at most.
+10. A phantom never pushes out a held frame, and never goes into a combined message.
+11. A frame whose own marker is recognized is never ignored, whatever it overlaps.
 
 ## Other rules
 - A message comes out with the push that completes its frame. If a slip has shortened the last frame
@@ -30,12 +35,20 @@ None.
 - A frame is *due* if one was sighted exactly one or two frames before it. One that's neither marked
   nor due is lost. So the first frame after a slip, or after a gap, needs its marker.
 - Noise looks like a marker about once in a million bits, and the decoder then reports a lock for
-  two frames' time. That never hides a real frame.
+  two frames' time. That can make a phantom of a real frame that has lost its marker, but never
+  hides one that hold 0 would deliver.
 - A decoder's *hold*, from 0 to 3, is how many failed frames it keeps. Any other is refused as a bad
   hold, but a bad capacity is reported first.
-- A *failed* frame is marked or due, can't be repaired alone, and has a body that isn't all zeros.
-  It isn't reported. It's tried with every selection of the held frames, by adding up their
-  confidences exactly. Each counts in its marker's polarity, or in either if that wasn't recognized.
+- A *phantom* is a frame that's due, whose own marker isn't recognized, and that overlaps another.
+  Either a marker is recognized, in either polarity, in some later 64 values that lie wholly inside
+  it, or a frame was sighted that ended before it by less than one frame's time.
+- At holds 1 to 3, a phantom isn't tried with the held frames and isn't held, and those age as
+  usual. It gives no message, unless hold 0 would give one (rule 8). For that it has to pass its
+  checksum alone, and be due from a frame that hold 0 would have sighted too.
+- A *failed* frame is marked or due, isn't a phantom, can't be repaired alone, and has a body that
+  isn't all zeros. It isn't reported. It's tried with every selection of the held frames, by adding
+  up their confidences exactly. Each counts in its marker's polarity, or in either if that wasn't
+  recognized.
 - If several selections pass, the reading that's delivered has the fewest corrections in the newest
   frame, then the fewest frames, then the most recent ones, then the newest frame upright. After
   that it has the held frames upright, the most recent first.
