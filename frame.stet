@@ -27,6 +27,17 @@ pub spec fn has_marker(received: [i8]) -> Bool {
   received.size >= marker.size and marker.recognize(received[..marker.size]) is not none
 }
 
+// Whether a marker is recognized in some 64 of these values other than the first 64.
+pub fn has_later_marker(received: [i8]) -> Bool {
+  claim result == any start in 1..received.size { has_marker(received[start..]) }
+
+  for start in 1..=received.size - marker.size {
+    if marker.recognize(received[start..start + marker.size]) is not none { return true }
+  }
+
+  false
+}
+
 // Returns the message in a frame that was received with this polarity, or none if it's beyond
 // repair. It doesn't look at the marker.
 pub fn decode(

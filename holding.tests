@@ -14,7 +14,18 @@ fn clean(text: Str, level: i8 = 100) -> List<i8> {
 fn front(text: Str) -> List<i8> { channel.keeping(clean(text), 64, 364) }
 fn back(text: Str) -> List<i8> { channel.keeping(clean(text), 388, 688) }
 fn zeros(count: Size) -> List<i8> { List.filled(count, i8(0)) }
-fn inverted_and_unmarked(values: [i8]) -> List<i8> { zeros(64) + values[64..].map(value => -value) }
+fn inverted_and_unmarked(values: [i8]) -> List<i8> { inverted(unmarked(values)) }
+fn inverted(values: [i8]) -> List<i8> { values.map(value => -value) }
+fn unmarked(values: [i8]) -> List<i8> { zeros(64) + values[64..] }
+fn hiss(count: Size) -> List<i8> { List.filled_by(count, at => i8(3 - at % 2 * 6)) }
+
+fn with_marker_at(start: Size, values: [i8]) -> List<i8> {
+  values[..start] + clean(a)[..64] + values[start + 64..]
+}
+
+fn with_wrong_signs(start: Size, values: [i8]) -> List<i8> {
+  values[..start] + inverted(values[start..start + 208]) + values[start + 208..]
+}
 
 // Returns each message with the number of its push, counted from 1.
 fn deliveries(hold: Int, stream: [i8]) -> List<(Int, Message)> {
@@ -75,12 +86,7 @@ test "four frames can make one message" {
 
 test "two frames outvote a third, however strong or weak they all are" {
   level = each(i8(127), 1)
-  stream = [64, 272, 480].flat_map(start => {
-    var values = clean(a, level)
-    for edit value in values[start..start + 208] { value = -value }
-    values
-  })
-
+  stream = [64, 272, 480].flat_map(start => with_wrong_signs(start, clean(a, level)))
   expect deliveries(2, stream) == [(2064, made(a, 3, corrected: 208))]
   expect deliveries(1, stream).is_empty()
 }
@@ -109,14 +115,74 @@ test "a combined frame is sighted, so the next is due" {
   expect deliveries(0, stream).is_empty()
 }
 
+test "a short pause doesn't push out a copy" {
+  (pause, push) = each((1, 1377), (100, 1476), (624, 2000))
+  stream = front(a) + zeros(pause) + back(a)
+  expect deliveries(each(1..=3), stream) == [(push, made(a, 2, 324))]
+  expect deliveries(0, stream).is_empty()
+}
+
+test "nor does hiss, before a copy of the other polarity" {
+  stream = front(a) + hiss(100) + inverted(back(a))
+  expect deliveries(1, stream) == [(1476, Message { ..made(a, 2, 324), polarity: :inverted })]
+  expect deliveries(0, stream).is_empty()
+}
+
+test "a marker has to be wholly inside a frame to make a phantom of it" {
+  stream = front(a) + zeros(625) + back(a)
+  expect deliveries(each(0, 1), stream).is_empty()
+  expect deliveries(2, stream) == [(2001, made(a, 2, 324))]
+}
+
+test "three copies may each have a pause after them" {
+  stream = [64, 272, 480].map(start => with_wrong_signs(start, clean(a))).join(zeros(400))
+  expect deliveries(each(2, 3), stream) == [(2864, made(a, 3, corrected: 208))]
+  expect deliveries(each(0, 1), stream).is_empty()
+}
+
+test "a phantom isn't combined, even if it's really a copy" {
+  expect deliveries(1, front(a) + unmarked(back(a))) == [(1376, made(a, 2, 388))]
+  expect deliveries(0, front(a) + unmarked(back(a))).is_empty()
+  expect deliveries(each(0..=3), front(a) + with_marker_at(200, unmarked(back(a)))).is_empty()
+}
+
+test "a frame with its own marker isn't a phantom, whatever it overlaps" {
+  stream = front(a) + with_marker_at(200, back(a))
+  expect deliveries(1, stream) == [(1376, made(a, 2, 260, 36))]
+  expect deliveries(0, stream).is_empty()
+
+  // Here the second copy begins before the first has ended.
+  expect deliveries(1, front(a)[..687] + back(a)) == [(1375, made(a, 2, 324))]
+}
+
+test "a whole frame of hiss still pushes out a copy" {
+  stream = front(a) + hiss(688) + back(a)
+  expect deliveries(each(0, 1), stream).is_empty()
+  expect deliveries(2, stream) == [(2064, made(a, 2, 324))]
+}
+
+// Rule 8 in NOTES.md. The stray marker is inside the unmarked frame, or inside the one before it.
+test "a phantom that hold 0 delivers comes out at every hold" {
+  stream = with_marker_at(each(888, 200), clean(b) + unmarked(clean(a)))
+  expect deliveries(0, stream).map(((push, message)) => (push, message.bytes.utf8_lossy()))
+    == [(688, b), (1376, a)]
+  expect deliveries(each(1..=3), stream) == deliveries(0, stream)
+}
+
 // A deviation of 0.9 flips two bits in fifteen.
 test "noise that loses nearly every frame loses few that are sent twice" {
   (hold, fewest, most) = each((0, 0, 1), (1, 19, 20))
+  pause = each(0, 100)
   var rng = random.new(5), decoder = Decoder.with_hold(160, hold), arrived = 0
   for number in 0..20 {
     text = "message {number}"
-    var values = channel.clean(radiolink.encode(text, 160)).repeat(2)
-    channel.add_noise(edit values, 0.9, edit rng)
+    var values = List<i8>()
+    for _ in 0..2 {
+      var sent = channel.clean(radiolink.encode(text, 160))
+      channel.add_noise(edit sent, 0.9, edit rng)
+      values += sent + zeros(pause)
+    }
+
     arrived += Int(
       values.filter_map(value => decoder.push(value)).any(it => it.bytes == text.bytes)
     )

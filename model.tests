@@ -2,6 +2,7 @@
 // decoding of one frame, which have plain versions of their own, and nothing else.
 
 import random
+import ./channel
 import ./confidence { Sum }
 import ./frame
 import ./marker
@@ -86,6 +87,14 @@ fn Model.combined(edit self, newest: Heard) -> Message? {
   message
 }
 
+fn Model.is_phantom(self, heard: Heard) -> Bool {
+  later =
+    List.filled_by(period - 64, skipped => marker.recognize(heard.values[1 + skipped..][..64]))
+  heard.marked() is none
+    and (later.any(found => found is not none)
+      or @sighted.any(ended => 0 < heard.ended - ended < period))
+}
+
 fn Model.push(edit self, value: i8) -> Message? {
   @stream.push(value)
   now = @stream.size
@@ -98,7 +107,9 @@ fn Model.push(edit self, value: i8) -> Message? {
 
   @held.retain(old_one => now - old_one.ended <= 16 * period)
   has_body = heard.values[64..].any(it => it != 0)
-  message = try (alone(heard) else if has_body { @combined(heard) } else { none })
+  is_ignored = @hold > 0 and @is_phantom(heard)
+  message =
+    try (alone(heard) else if has_body and not is_ignored { @combined(heard) } else { none })
 
   @sighted.add(now)
   is_repeat = @delivered.last_items(4)
@@ -107,7 +118,8 @@ fn Model.push(edit self, value: i8) -> Message? {
   Message { ..message, is_repeat }
 }
 
-// A few messages are sent over and over, with every kind of damage, and sometimes a gap.
+// A few messages are sent over and over, with every kind of damage, and sometimes a gap, a pause
+// or a stray marker.
 fn bad_night(seed: u32) -> List<i8> {
   var rng = random.new(seed), stream = List<i8>(), text = 0
   usually_kept = rng.between(15, 40)
@@ -123,8 +135,21 @@ fn bad_night(seed: u32) -> List<i8> {
       stream.push(i8(min(value, 127)))
     }
 
+    if rng.below(12) == 0 {
+      start = stream.size - [64, 65, 100, period - 1][rng.below(4)]
+      stray = channel.clean(marker.bits, Polarity.all[rng.below(2)])
+      stream[start..start + 64].copy_from(stray)
+    }
+
     if rng.below(6) == 0 {
       stream.grow_by([1, period, 13 * period, 15 * period][rng.below(4)], 0)
+    } else if rng.below(8) == 0 {
+      pause = [1, period - 64, period - 63, period - 1, rng.below(3 * period)][rng.below(5)]
+      stream += if rng.below(2) == 0 {
+        List.filled(pause, i8(0))
+      } else {
+        channel.static(pause, edit rng)
+      }
     }
   }
 

@@ -271,7 +271,14 @@ export fn Decoder.push(edit self, value: i8) -> Message? {
   marked = marker.recognize(received[..marker.size])
   var message = if marked is not none or @sync.is_frame_due() {
     // A frame is read alone first, so that nothing that's held can change what it gives.
-    read_alone(received, @capacity, marked) else combine_or_hold(edit @held, received, @capacity)
+    read_alone(received, @capacity, marked) else {
+      is_silent = received[marker.size..].all(heard => heard == 0)
+      if is_silent or @is_phantom(marked) {
+        none
+      } else {
+        combine_or_hold(edit @held, received, @capacity)
+      }
+    }
   } else {
     none
   }
@@ -296,6 +303,14 @@ export fn Decoder.lock(self) -> Lock {
   @sync.lock()
 }
 
+// Whether the frame that's just been heard, and that's due, overlaps another and has no marker of
+// its own. Two can't be on the air at once. Hold 0 has nothing to push out, so it has no phantoms.
+fn Decoder.is_phantom(self, marked: Polarity?) -> Bool {
+  @held.room() > 0
+    and marked is none
+    and (@sync.would_overlap() or frame.has_later_marker(@recent.items()))
+}
+
 // Returns the message that a frame beyond repair makes with held ones, or else holds it.
 fn combine_or_hold(edit held: Shelf<i8>, received: [i8], capacity: Capacity) -> Message? {
   spec before = (old held).entries()
@@ -311,9 +326,7 @@ fn combine_or_hold(edit held: Shelf<i8>, received: [i8], capacity: Capacity) -> 
       and message.repairs.counts(received, frame.encode(message.bytes, capacity), message.polarity)
   }
 
-  claim if not received[marker.size..].any(value => value != 0) {
-    result is none and identical(held.entries(), before)
-  } else if combine.best_reading(received, before, capacity) is some(reading) {
+  claim if combine.best_reading(received, before, capacity) is some(reading) {
     result is some(message)
       and message.is_from(reading)
       and identical(held.entries(), reading.selection.others(before))
@@ -321,7 +334,6 @@ fn combine_or_hold(edit held: Shelf<i8>, received: [i8], capacity: Capacity) -> 
     result is none and identical(held.entries(), held.adding(before, received))
   }
 
-  if received[marker.size..].all(value => value == 0) { return none }
   reading = combine.best_reading(received, held.entries(), capacity) else {
     held.add(received)
     return none

@@ -48,6 +48,13 @@ pub fn Sync.is_frame_due(self) -> Bool {
   @sightings.items()[@period] or @sightings.items()[0]
 }
 
+// Whether a frame that ends with the next bit would overlap one that was sighted.
+pub fn Sync.would_overlap(self) -> Bool {
+  claim result == any age in 0..@period - 1 { @was_sighted(age) }
+
+  @patience > @period + 1
+}
+
 // Moves on by one bit.
 pub fn Sync.advance(edit self, is_sighted: Bool) {
   claim never allocates

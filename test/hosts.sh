@@ -103,11 +103,23 @@ for start in 64 164 264 364; do keeping once "$start" $((start + 100)); done > q
 cat once quarters | ./relay receive 32 3 2> log | cmp - expected
 printf '%s\n' "$intact" '  upright, 0 bits corrected, 524 filled, 4 frames, repeat' | cmp - log
 
-echo "The largest message comes back from four damaged copies."
+echo "A pause between copies doesn't push one out."
+for pause in 1 100; do
+  { keeping once 64 364; head -c "$pause" /dev/zero; keeping once 388 688; } > halves
+  ./relay receive 32 1 < halves 2> log | cmp - line
+  echo '  upright, 0 bits corrected, 324 filled, 2 frames' | cmp - log
+  ./relay receive 32 0 < halves 2>&1 | cmp - /dev/null
+done
+
+echo "The largest message comes back from four damaged copies, with or without pauses."
 ./relay send 65535 4 < largest | head -c 1048736 > once
-for start in 64 163000 326000 489000; do keeping once "$start" $((start + 163000)); done |
-  ./relay receive 65535 3 2> log | cmp - largest
-echo '  upright, 0 bits corrected, 885672 filled, 4 frames' | cmp - log
+for pause in 0 1048672; do
+  for start in 64 163000 326000 489000; do
+    keeping once "$start" $((start + 163000))
+    head -c "$pause" /dev/zero
+  done | ./relay receive 65535 3 2> log | cmp - largest
+  echo '  upright, 0 bits corrected, 885672 filled, 4 frames' | cmp - log
+done
 
 # Gives a file's contents over and over, as a radio that never stops would.
 forever() { while cat "$1"; do :; done 2> /dev/null; }
