@@ -169,6 +169,16 @@ test "a phantom that hold 0 delivers comes out at every hold" {
   expect deliveries(each(1..=3), stream) == deliveries(0, stream)
 }
 
+// Here the phantom is only due thanks to a combined message, so hold 0 wouldn't read it.
+test "any other phantom gives no message, even if it passes its checksum" {
+  hold = each(1..=3)
+  before = front(a) + zeros(688) + unmarked(back(a)) + unmarked(clean(b)).repeat(each(0..=2))
+  phantom = with_marker_at(200, unmarked(clean(b)))
+  expect deliveries(hold, before + phantom) == deliveries(hold, before)
+  expect deliveries(hold, before + unmarked(clean(b))).last()?.0 == before.size + 688
+  expect deliveries(0, before + phantom).is_empty()
+}
+
 // A deviation of 0.9 flips two bits in fifteen.
 test "noise that loses nearly every frame loses few that are sent twice" {
   (hold, fewest, most) = each((0, 0, 1), (1, 19, 20))

@@ -95,7 +95,8 @@ fn Model.is_phantom(self, heard: Heard) -> Bool {
       or @sighted.any(ended => 0 < heard.ended - ended < period))
 }
 
-fn Model.push(edit self, value: i8) -> Message? {
+// `at_hold_0` is what a model with no hold gave for the same value.
+fn Model.push(edit self, value: i8, at_hold_0: Message?) -> Message? {
   @stream.push(value)
   now = @stream.size
   heard = Heard { values: @stream.last_items(period), ended: now }
@@ -107,9 +108,11 @@ fn Model.push(edit self, value: i8) -> Message? {
 
   @held.retain(old_one => now - old_one.ended <= 16 * period)
   has_body = heard.values[64..].any(it => it != 0)
-  is_ignored = @hold > 0 and @is_phantom(heard)
-  message =
-    try (alone(heard) else if has_body and not is_ignored { @combined(heard) } else { none })
+  message = try if @hold > 0 and @is_phantom(heard) {
+    at_hold_0
+  } else {
+    alone(heard) else if has_body { @combined(heard) } else { none }
+  }
 
   @sighted.add(now)
   is_repeat = @delivered.last_items(4)
@@ -158,8 +161,10 @@ fn bad_night(seed: u32) -> List<i8> {
 
 test "at every hold, the decoder gives what the plain one does" (seed: u32) {
   hold = each(0..=3)
-  var decoder = Decoder.with_hold(capacity, hold), model = Model { hold }
-  for value in bad_night(seed) { expect decoder.push(value) == model.push(value) }
+  var decoder = Decoder.with_hold(capacity, hold), model = Model { hold }, plain = Model { hold: 0 }
+  for value in bad_night(seed) {
+    expect decoder.push(value) == model.push(value, plain.push(value, none))
+  }
 }
 
 test "holding frames never costs a message" (seed: u32) {

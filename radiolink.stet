@@ -12,7 +12,7 @@ import ./frame
 import ./marker
 import ./packet
 import ./shelf { Entry, Shelf }
-import ./sync { Sync }
+import ./sync { Sighting, Sync }
 import ./window { Window }
 
 pub type FrameCount = combine.FrameCount
@@ -269,7 +269,11 @@ export fn Decoder.push(edit self, value: i8) -> Message? {
 
   // Every position is searched, even when locked, so nothing earlier can hide a frame.
   marked = marker.recognize(received[..marker.size])
-  var message = if marked is not none or @sync.is_frame_due() {
+
+  // What hold 0 would read is read even if it's a phantom, or holding could cost a message.
+  is_read = marked is not none
+    or (@sync.is_frame_due() and (@sync.is_frame_due_unaided() or not @is_phantom(marked)))
+  var message = if is_read {
     // A frame is read alone first, so that nothing that's held can change what it gives.
     read_alone(received, @capacity, marked) else {
       is_silent = received[marker.size..].all(heard => heard == 0)
@@ -287,7 +291,15 @@ export fn Decoder.push(edit self, value: i8) -> Message? {
     found.is_repeat = remember(edit @delivered, found.bytes, @capacity)
   }
 
-  @sync.advance(marked is not none or message is not none)
+  sighting: Sighting = if marked is not none {
+    :unaided
+  } else if message is some(found) {
+    if found.frame_count == 1 and @sync.is_frame_due_unaided() { :unaided } else { :aided }
+  } else {
+    :missed
+  }
+
+  @sync.advance(sighting)
   @held.advance()
   @delivered.advance()
   message
