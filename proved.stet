@@ -100,6 +100,8 @@ pub fn repairs_a_damaged_frame(
 
 // A frame that's due needs no marker at all. With nothing to show its polarity, another message
 // can only come out if that passes its checksum too, and fits what was heard at least as well.
+//
+// At holds 1 to 3, it's only lost if it's a phantom that wouldn't be due at hold 0.
 pub fn repairs_an_unmarked_frame(
   edit decoder: Decoder,
   bytes: [u8],
@@ -108,6 +110,9 @@ pub fn repairs_an_unmarked_frame(
   strength: Strength,
 ) -> Message? {
   spec sent = frame.encode(bytes, old decoder.capacity)
+  spec is_due_at_hold_0 = (old decoder).hold() == 0
+    or (old decoder).was_sighted_unaided(0)
+    or (old decoder).was_sighted_unaided(received.size)
 
   proved require bytes.size <= decoder.capacity and received.size == sent.size
   proved require decoder.was_sighted(0) or decoder.was_sighted(received.size)
@@ -118,8 +123,9 @@ pub fn repairs_an_unmarked_frame(
     strength,
   )
 
-  claim result is not none
-  claim if frame.decode(received, old decoder.capacity, polarity.opposite()) is none {
+  claim result is not none or (not is_due_at_hold_0 and overlaps_another(decoder))
+  claim if result is not none
+      and frame.decode(received, old decoder.capacity, polarity.opposite()) is none {
     result is some(message) and message.bytes == bytes and message.polarity == polarity
   }
 
@@ -132,18 +138,31 @@ pub fn repairs_an_unmarked_frame(
   for at, value in received {
     invariant decoder.heard() == ((old decoder).heard() + received)[at..at + received.size]
     invariant if at < received.size {
-      decoder.was_sighted(at) or decoder.was_sighted(received.size + at)
-    } else {
-      latest is some(message)
-        and frame.decode(received, decoder.capacity, message.polarity) == message.bytes
+      (decoder.was_sighted(at) or decoder.was_sighted(received.size + at))
+        and if is_due_at_hold_0 {
+          decoder.hold() == 0
+            or decoder.was_sighted_unaided(at)
+            or decoder.was_sighted_unaided(received.size + at)
+        }
+    } else if latest is some(message) {
+      frame.decode(received, decoder.capacity, message.polarity) == message.bytes
         and (frame.has_marker(received)
           or message.repairs.corrected <= wrong_count(received, sent, polarity, sent.size))
+    } else {
+      not is_due_at_hold_0 and overlaps_another(decoder)
     }
 
     latest = decoder.push(value)
   }
 
   latest
+}
+
+// Whether the last frame's worth of values has no marker of its own, and overlaps another frame.
+pub spec fn overlaps_another(decoder: Decoder) -> Bool {
+  not frame.has_marker(decoder.heard())
+    and (frame.has_later_marker(decoder.heard())
+      or any age in 1..frame.size(decoder.capacity) { decoder.was_sighted(age) })
 }
 
 // Holding frames never costs a message. Whatever comes out at hold 0 comes out at every hold, on
@@ -157,9 +176,9 @@ pub fn holding_costs_nothing(capacity: Capacity, hold: Int, stream: [i8]) -> Boo
   for value in stream {
     invariant plain.heard() == holding.heard()
 
-    // Combining only adds sightings, so every frame that's due without it is due with it.
+    // The holding decoder knows just which frames the plain one has sighted.
     invariant every age in 0..2 * frame.size(capacity) {
-      if plain.was_sighted(age) { holding.was_sighted(age) }
+      plain.was_sighted(age) == holding.was_sighted_unaided(age)
     }
 
     found = holding.push(value)
@@ -173,6 +192,29 @@ pub fn holding_costs_nothing(capacity: Capacity, hold: Int, stream: [i8]) -> Boo
   }
 
   true
+}
+
+// A phantom gives no message unless hold 0 does. This returns whether a new decoder with a hold and
+// one without agree on that for the stream's last push.
+pub fn agrees_with_hold_0(edit holding: Decoder, stream: [i8]) -> Bool {
+  proved require holding.hold() > 0 and holding.lock() is :searching
+  proved require holding.heard().all(value => value == 0)
+
+  claim succeeds and if overlaps_another(holding) { result }
+
+  var plain = Decoder.new(holding.capacity), agrees = true
+  for value in stream {
+    invariant plain.heard() == holding.heard() and holding.hold() > 0
+    invariant every age in 0..2 * frame.size(holding.capacity) {
+      plain.was_sighted(age) == holding.was_sighted_unaided(age)
+    }
+
+    invariant if overlaps_another(holding) { agrees }
+
+    agrees = (holding.push(value) is none) == (plain.push(value) is none)
+  }
+
+  agrees
 }
 
 // At hold 0, a run of clean frames gives its messages and no others, once each, in order and with

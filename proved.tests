@@ -16,6 +16,14 @@ test "real frames meet the conditions of the proved rules" {
   expect holding_costs_nothing(4, each(0..=3), halves + received)
 }
 
+test "so does a phantom, which is here a copy that hold 0 can't use" {
+  received = channel.clean(radiolink.encode("yak", 4))
+  var phantom = channel.keeping(received, 164, 240), decoder = Decoder.with_hold(4, each(1..=3))
+  phantom[..64].fill(0)
+  phantom[64..128].copy_from(received[..64])
+  expect agrees_with_hold_0(edit decoder, channel.keeping(received, 64, 140) + phantom)
+}
+
 test "so do frames with as much damage as is proved" (seed: u32, polarity: Polarity) {
   (corrected, filled) = each((0, 9), (1, 0), (2, 5), (4, 1))
   var rng = random.new(seed), received = channel.clean(radiolink.encode("yak", 4), polarity)

@@ -97,6 +97,11 @@ pub spec fn Decoder.heard(self) -> [i8] { @recent.items() }
 // Whether a frame ended `age` values ago, as shown by its marker or its checksum.
 pub spec fn Decoder.was_sighted(self, age: Int) -> Bool { @sync.was_sighted(age) }
 
+// Whether hold 0 would have sighted it too. `holding_costs_nothing` in proved.stet shows that.
+internal spec fn Decoder.was_sighted_unaided(self, age: Int) -> Bool {
+  @sync.was_sighted_unaided(age)
+}
+
 // How many failed frames it keeps.
 pub spec fn Decoder.hold(self) -> Int { @held.room() }
 
@@ -106,6 +111,25 @@ spec fn Decoder.held_frames(self) -> [Entry<i8>] { @held.entries() }
 // Whether it holds just those of these frames that ended less than 16 frames' time ago.
 spec fn Decoder.still_holds(self, frames: [Entry<i8>]) -> Bool {
   @held.has_aged(frames, @held.entries())
+}
+
+// Whether these values, as the frame that the next push ends, would be a phantom at holds 1 to 3.
+spec fn Decoder.takes_for_phantom(self, received: [i8]) -> Bool {
+  period = frame.size(@capacity)
+  @hold() > 0
+    and (@was_sighted(period - 1) or @was_sighted(2 * period - 1))
+    and not frame.has_marker(received)
+    and (frame.has_later_marker(received) or any age in 0..period - 1 { @was_sighted(age) })
+}
+
+// Whether it would read them, since they're marked or due. A phantom has to be due at hold 0 too.
+spec fn Decoder.reads(self, received: [i8]) -> Bool {
+  period = frame.size(@capacity)
+  if @takes_for_phantom(received) {
+    @was_sighted_unaided(period - 1) or @was_sighted_unaided(2 * period - 1)
+  } else {
+    frame.has_marker(received) or @was_sighted(period - 1) or @was_sighted(2 * period - 1)
+  }
 }
 
 // Whether a frame can't be repaired alone, and has a body that isn't all zeros.
@@ -173,6 +197,8 @@ export fn Decoder.with_hold(capacity: Int, hold: Int) -> Decoder fails Problem {
 export fn Decoder.push(edit self, value: i8) -> Message? {
   spec period = frame.size(old @capacity)
   spec was_due = (old self).was_sighted(period - 1) or (old self).was_sighted(2 * period - 1)
+  spec was_due_unaided =
+    (old self).was_sighted_unaided(period - 1) or (old self).was_sighted_unaided(2 * period - 1)
   spec held = (old self).held_frames()
 
   claim terminates
@@ -209,6 +235,25 @@ export fn Decoder.push(edit self, value: i8) -> Message? {
   claim @was_sighted(0) == (frame.has_marker(@heard()) or result is not none)
   claim every age in 1..2 * period { @was_sighted(age) == (old self).was_sighted(age - 1) }
 
+  // It's sighted unaided if that took no held frame, either now or to make it due.
+  claim @was_sighted_unaided(0)
+    == (frame.has_marker(@heard())
+      or (was_due_unaided and result is some(message) and message.frame_count == 1))
+  claim every age in 1..2 * period {
+    @was_sighted_unaided(age) == (old self).was_sighted_unaided(age - 1)
+  }
+
+  // A phantom never pushes out a held frame, and never goes into a combined message.
+  claim if (old self).takes_for_phantom(@heard()) {
+    @still_holds(held)
+      and if result is some(message) { message.frame_count == 1 and was_due_unaided }
+  }
+
+  // A frame whose own marker is recognized is never ignored, whatever it overlaps.
+  claim if frame.has_marker(@heard()) and @heard()[marker.size..].any(heard => heard != 0) {
+    result is not none or @still_holds(@held.adding(held, @heard()))
+  }
+
   // Only a frame that's marked or due is delivered, and just as it was decoded.
   claim if result is some(message) {
     (frame.has_marker(@heard()) or was_due)
@@ -220,7 +265,7 @@ export fn Decoder.push(edit self, value: i8) -> Message? {
   }
 
   // What a frame gives alone doesn't depend on anything that's held.
-  claim if frame.has_marker(@heard()) or was_due {
+  claim if (old self).reads(@heard()) {
     if read_alone(@heard(), @capacity, marker.recognize(@heard()[..marker.size])) is some(alone) {
       result is some(message) and message.is_like(alone)
     } else {
@@ -230,7 +275,8 @@ export fn Decoder.push(edit self, value: i8) -> Message? {
 
   // A failed frame gives its best reading, and just the frames in that are forgotten. If there's
   // none, it's held. Nothing else changes what's held, but time.
-  claim if not ((frame.has_marker(@heard()) or was_due) and is_beyond_repair(@heard(), @capacity)) {
+  claim if not ((frame.has_marker(@heard()) or was_due) and is_beyond_repair(@heard(), @capacity))
+      or (old self).takes_for_phantom(@heard()) {
     @still_holds(held)
   } else if combine.best_reading(@heard(), held, @capacity) is some(reading) {
     result is some(message)
@@ -240,8 +286,8 @@ export fn Decoder.push(edit self, value: i8) -> Message? {
     result is none and @still_holds(@held.adding(held, @heard()))
   }
 
-  // A frame that's marked or due is delivered if it can be repaired, in either polarity.
-  claim if frame.has_marker(@heard()) or was_due {
+  // A frame that's read is delivered if it can be repaired, in either polarity.
+  claim if (old self).reads(@heard()) {
     every polarity: Polarity {
       if frame.decode(@heard(), @capacity, polarity) is not none { result is not none }
     }
