@@ -217,6 +217,72 @@ pub fn agrees_with_hold_0(edit holding: Decoder, stream: [i8]) -> Bool {
   agrees
 }
 
+// A short pause never pushes out a copy, whatever the radio gives for it. It follows a frame that
+// was sighted, and every frame that was held then is still there for the next frame's last value.
+pub fn outlasts_a_pause(edit decoder: Decoder, pause: [i8], following: [i8]) {
+  spec period = frame.size(old decoder.capacity)
+  spec held = (old decoder).held_frames()
+  spec stream = (old decoder).heard() + pause + following
+
+  proved require decoder.was_sighted(0)
+  proved require pause.size <= period - 64
+  proved require following.size == period and frame.has_marker(following)
+
+  // No stray marker comes between the two frames' own, and no held frame is about to expire.
+  proved require every start in 1..period + pause.size {
+    not frame.has_marker(stream[start..start + period])
+  }
+
+  proved require every entry in held { entry.age <= 14 * period }
+
+  claim decoder.held_frames().size == held.size
+  claim every i, entry in decoder.held_frames() { entry.items == held[i].items }
+
+  for at, value in pause + following[..following.size - 1] {
+    invariant decoder.heard() == stream[at..at + period]
+    invariant if at < period { decoder.was_sighted(at) }
+    invariant decoder.held_frames().size == held.size
+    invariant every i, entry in decoder.held_frames() {
+      entry.items == held[i].items and entry.age == held[i].age + at
+    }
+
+    // Each stretch overlaps the frame before the pause, or has the next one's marker inside it.
+    spec next = stream[at + 1..at + 1 + period]
+    prove decoder.heard()[1..] + [value] == next
+    prove if at + 1 >= period {
+      next[period + pause.size - at - 1..][..64] == following[..64]
+    }
+
+    prove if at + 1 >= period { frame.has_marker(next[period + pause.size - at - 1..]) }
+    prove if at + 1 >= period { frame.has_later_marker(next) }
+    hears_an_overlap(edit decoder, value)
+  }
+}
+
+// A push that ends a stretch with no marker, which overlaps a frame, only ages the held frames.
+fn hears_an_overlap(edit decoder: Decoder, value: i8) {
+  spec period = frame.size(old decoder.capacity)
+  spec held = (old decoder).held_frames()
+  spec next = (old decoder).heard()[1..] + [value]
+
+  proved require not frame.has_marker(next)
+  proved require frame.has_later_marker(next)
+    or any age in 0..period - 1 { decoder.was_sighted(age) }
+  proved require every entry in held { entry.age < 16 * period }
+
+  claim decoder.capacity == old decoder.capacity and decoder.heard() == next
+  claim every age in 1..period {
+    decoder.was_sighted(age) == (old decoder).was_sighted(age - 1)
+  }
+
+  claim decoder.held_frames().size == held.size
+  claim every i, entry in decoder.held_frames() {
+    entry.items == held[i].items and entry.age == held[i].age + 1
+  }
+
+  _ = decoder.push(value)
+}
+
 // At hold 0, a run of clean frames gives its messages and no others, once each, in order and with
 // no repairs.
 //

@@ -24,6 +24,19 @@ test "so does a phantom, which is here a copy that hold 0 can't use" {
   expect agrees_with_hold_0(edit decoder, channel.keeping(received, 64, 140) + phantom)
 }
 
+test "so does a pause of static between two copies" {
+  received = channel.clean(radiolink.encode("yak", 4))
+  (first, second) = (channel.keeping(received, 64, 140), channel.keeping(received, 164, 240))
+  var rng = random.new(7), decoder = Decoder.with_hold(4, 1)
+  pause = channel.static(each(0, 1, 176), edit rng)
+  stream = first + pause + second
+  for start in 1..240 + pause.size { expect marker.recognize(stream[start..start + 64]) is none }
+
+  for value in first { _ = decoder.push(value) }
+  outlasts_a_pause(edit decoder, pause, second)
+  expect decoder.push(second[239])?.frame_count == 2
+}
+
 test "so do frames with as much damage as is proved" (seed: u32, polarity: Polarity) {
   (corrected, filled) = each((0, 9), (1, 0), (2, 5), (4, 1))
   var rng = random.new(seed), received = channel.clean(radiolink.encode("yak", 4), polarity)

@@ -106,7 +106,7 @@ internal spec fn Decoder.was_sighted_unaided(self, age: Int) -> Bool {
 pub spec fn Decoder.hold(self) -> Int { @held.room() }
 
 // The failed frames that the next push can use, oldest first.
-spec fn Decoder.held_frames(self) -> [Entry<i8>] { @held.entries() }
+internal spec fn Decoder.held_frames(self) -> [Entry<i8>] { @held.entries() }
 
 // Whether it holds just those of these frames that ended less than 16 frames' time ago.
 spec fn Decoder.still_holds(self, frames: [Entry<i8>]) -> Bool {
