@@ -209,8 +209,6 @@ pub fn agrees_with_hold_0(edit holding: Decoder, stream: [i8]) -> Bool {
       plain.was_sighted(age) == holding.was_sighted_unaided(age)
     }
 
-    invariant if overlaps_another(holding) { agrees }
-
     agrees = (holding.push(value) is none) == (plain.push(value) is none)
   }
 
@@ -239,9 +237,7 @@ pub fn outlasts_a_pause(edit decoder: Decoder, pause: [i8], following: [i8]) {
   claim every i, entry in decoder.held_frames() { entry.items == held[i].items }
 
   for at, value in pause + following[..following.size - 1] {
-    invariant decoder.heard() == stream[at..at + period]
     invariant if at < period { decoder.was_sighted(at) }
-    invariant decoder.held_frames().size == held.size
     invariant every i, entry in decoder.held_frames() {
       entry.items == held[i].items and entry.age == held[i].age + at
     }
@@ -249,11 +245,6 @@ pub fn outlasts_a_pause(edit decoder: Decoder, pause: [i8], following: [i8]) {
     // Each stretch overlaps the frame before the pause, or has the next one's marker inside it.
     spec next = stream[at + 1..at + 1 + period]
     prove decoder.heard()[1..] + [value] == next
-    prove if at + 1 >= period {
-      next[period + pause.size - at - 1..][..64] == following[..64]
-    }
-
-    prove if at + 1 >= period { frame.has_marker(next[period + pause.size - at - 1..]) }
     prove if at + 1 >= period { frame.has_later_marker(next) }
     hears_an_overlap(edit decoder, value)
   }
