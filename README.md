@@ -93,9 +93,6 @@ late or again, with counts from the other's frame. "Send 5 sacks" may come out w
 has just failed. In the noise above, that happened to about 1 pair in 70 that differed in one byte,
 and to none of 3,000 that differed in eight.
 
-Static counts too. Two frames are due after any that's sighted, and unless the radio gives zeros for
-them, they fail and are held. So send copies back to back, or use hold 3 if there's static between.
-
 | Hold | 0 | 1 | 2 | 3 |
 |-|-|-|-|-|
 | Most memory, in bytes for each bit of a frame | 12 | 16 | 17 | 18 |
@@ -107,8 +104,37 @@ them, they fail and are held. So send copies back to back, or use hold 3 if ther
 | Bits a second under jamming, at a capacity of 160 | 200,000 | 75,000 | 26,000 | 9,000 |
 | That at 65,535 | 500 | 190 | 65 | 22 |
 
-The jammer is the one that's described below, and the speeds are worked out from the decodings. At
+The jammer is the one that's described below, and the speeds are worked out from the most decodings.
+At holds 1 to 3 they're on the low side, since most of the frames that it makes due are phantoms. At
 the largest capacity and hold, one push can take about a second.
+
+## Pauses between copies
+Two frames are due after any that's sighted, so a pause can be taken for the start of a frame. If a
+frame that's due has no marker of its own, and overlaps another, it's a *phantom*. At holds 1 to 3,
+that's neither combined nor held, so it can't push out a copy. It only gives a message if hold 0
+would, which takes passing its checksum alone.
+
+**A pause is safe if it's at least 64 bits shorter than a frame,** whatever the radio gives for it.
+A longer one may leave frames that aren't phantoms. They fail and are held, unless their bodies are
+all zeros, and each needs a place in the hold. This is the hold that two copies need, if a frame has
+F bits:
+
+| Pause, in bits | That at a capacity of 32 | If it's zeros | If it's static |
+|-|-|-|-|
+| Up to F − 64 | Up to 624 | 1 | 1 |
+| F − 63 to F − 1 | 625 to 687 | 2 | 2 |
+| F to 2F − 64 | 688 to 1,312 | 1 | 2 |
+| 2F − 63 to 2F − 1 | 1,313 to 1,375 | 2 | 3 |
+| 2F to 15F | 1,376 to 10,320 | 1 | 3 |
+
+After a longer pause, the first copy has been forgotten.
+
+A copy that follows a pause needs its marker, unless the pause is exactly one frame long. So in the
+noise above, with 100 zeros after each copy, about 290 of the 300 messages arrive at hold 1.
+
+Noise looks like a marker about once in a million bits, which matters at the largest capacities.
+Such a stray marker begins a frame that's held like any other, even in a safe pause. That frame can
+also make a phantom of a real copy that it overlaps, if the copy has lost its own marker.
 
 ## On the air
 A frame has 16 × capacity + 176 bits, however short its message is.
@@ -162,16 +188,25 @@ Each is for every hold, unless it says otherwise.
   rule, which weighs each bit.
 - A message is only delivered if its repaired packet passes its checksum, alone or combined. A
   packet with one damaged byte never passes.
-- A failed frame is tried with every selection of the held frames that their markers allow, and the
-  confidences are added exactly. If any passes, the message comes from one that no other beats, by
-  the fewest corrections, the fewest frames, the most recent ones, and the newest upright.
+- A phantom never pushes out a held frame, and never goes into a combined message. It gives a
+  message just when hold 0 does.
+- A frame whose own marker is recognized is never ignored, whatever it overlaps. Unless its body is
+  all zeros, it gives a message or is held, at holds 1 to 3.
+- A pause that follows a sighted frame, and is at least 64 bits shorter than one, pushes out no held
+  frame before the next one ends. That's if the next one's marker is recognized, no stray marker
+  comes between the two frames' own, and nothing has been held for over 14 frames' time.
+- A failed frame, other than a phantom, is tried with every selection of the held frames that their
+  markers allow, and the confidences are added exactly. If any passes, the message comes from one
+  that no other beats, by the fewest corrections, the fewest frames, the most recent ones, and the
+  newest upright.
 - A held frame goes into one message at most, since those that gave a message are forgotten. The
   others stay for 16 frames' time and no longer, unless a newer failed frame needs the room.
 - After a frame is sighted, one damaged frame doesn't end synchronization if the following marker is
   legible and arrives where expected.
-- A frame that's due needs no marker if its body is lightly damaged. Another message can only come
-  out instead if the body also passes its checksum in the wrong polarity, and that reading either
-  needs no more corrections or has a recognized marker on its side.
+- A frame that's due needs no marker if its body is lightly damaged, unless it's a phantom that
+  wouldn't be due at hold 0. Another message can only come out instead if the body also passes its
+  checksum in the wrong polarity, and that reading either needs no more corrections or has a
+  recognized marker on its side.
 - A message's repair counts are exactly the bits that arrived wrong, and as zero, in its newest
   frame, compared with that message's frame.
 - Every capacity from 1 to 65,535 is accepted, with any message that fits and any hold from 0 to 3,
@@ -185,6 +220,7 @@ Each is for every hold, unless it says otherwise.
   for a marker. The vectorized Viterbi decoder and marker search are compared with plain versions.
 - Which messages are marked as repeats, and how much damage combining repairs. model.tests compares
   the whole decoder with a plain one at every hold.
+- The holds that longer pauses need, which holding.tests tries at each end of the table's rows.
 - That the bits on the air are the format above. format.tests compares them with a plain encoder,
   and with frames that were recorded at capacities from 1 to 65,535.
 - That a push frees its working memory, and keeps within its hold's bytes for each bit.

@@ -201,12 +201,32 @@ test "noise that loses nearly every frame loses few that are sent twice" {
   expect fewest <= arrived <= most
 }
 
-// These two are the limits that README.md gives.
+// These are the limits that README.md gives.
 test "similar messages may combine, and give the older one again with the newer one's counts" {
   (older, newer) = ("Send 5 sacks", "Send 8 sacks")
   stream = clean(older) + front(older) + back(newer).map(value => value / 3)
   expect deliveries(1, stream)
     == [(688, made(older)), (2064, Message { ..made(older, 2, 324, 23), is_repeat: true })]
+}
+
+test "each kind of pause needs the hold that README.md gives" {
+  (size, for_zeros, for_static) = each(
+    (1, 1, 1),
+    (624, 1, 1),
+    (625, 2, 2),
+    (687, 2, 2),
+    (688, 1, 2),
+    (689, 1, 2),
+    (1312, 1, 2),
+    (1313, 2, 3),
+    (1375, 2, 3),
+    (1376, 1, 3),
+    (10_320, 1, 3),
+  )
+  (pause, hold) = each((zeros(size), for_zeros), (hiss(size), for_static))
+  stream = front(a) + pause + back(a)
+  expect deliveries(hold, stream) == [(stream.size, made(a, 2, 324))]
+  expect deliveries(hold - 1, stream).is_empty()
 }
 
 test "static in a gap fails as two frames, since they're due, and can push out a copy" {
