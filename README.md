@@ -169,46 +169,61 @@ capacity to about 500.
 ## What's proved
 The proofs are about the Stet source, and take a frame to be what `encode` gives. They trust the
 compiler, and a C caller that keeps to the header. proved.stet has the rules that span many pushes.
-Each is for every hold, unless it says otherwise.
+Each rule is for every hold, unless it says otherwise.
 
+A frame is a marker and then a *body*. It's *clean* if every bit arrives with the right sign, or
+every bit inverted. It's *sighted* if its marker is recognized or it gives a message, and the next
+two frames are then *due*. It has *failed* if it's marked or due, can't be repaired alone, and has a
+body that isn't all zeros.
+
+**Getting a message through**
 - A clean frame comes back byte for byte, inverted or not, however weak its confidences are and
   whatever the decoder heard before it.
-- At hold 0, clean frames that are sent back to back give those messages and no others, once each,
-  in order and with no repairs, as long as no stretch that straddles a frame's start passes the
-  checksum too. That ordinary messages meet that condition is only tested, and crafted ones can
-  break it (see NOTES.md). What comes out of a gap between frames, or after the last one, isn't
-  covered.
-- Whatever comes out at hold 0 comes out at every hold, on the same push, with the same bytes,
-  polarity and repair counts.
 - A *legible* marker is recognized. It may have any 12 bits wrong, however confidently, and two
   missing bits count as one wrong one. If none is wrong, any 25 are enough.
 - A frame with a legible marker and a *lightly damaged* body comes back as a clean one does. The
   body may have any nine bits missing, any four wrong, or a mix in which a wrong bit counts as two,
   as long as no wrong bit is more confident than any right one. confidence.stet has the general
   rule, which weighs each bit.
-- A message is only delivered if its repaired packet passes its checksum, alone or combined. A
-  packet with one damaged byte never passes.
-- A phantom never pushes out a held frame, and never goes into a combined message. It gives a
-  message just when hold 0 does.
-- A frame whose own marker is recognized is never ignored, whatever it overlaps. Unless its body is
-  all zeros, it gives a message or is held, at holds 1 to 3.
-- A pause that follows a sighted frame, and is at least 64 bits shorter than one, pushes out no held
-  frame before the next one ends. That's if the next one's marker is recognized, no stray marker
-  comes between the two frames' own, and nothing has been held for over 14 frames' time.
-- A failed frame, other than a phantom, is tried with every selection of the held frames that their
-  markers allow, and the confidences are added exactly. If any passes, the message comes from one
-  that no other beats, by the fewest corrections, the fewest frames, the most recent ones, and the
-  newest upright.
-- A held frame goes into one message at most, since those that gave a message are forgotten. The
-  others stay for 16 frames' time and no longer, unless a newer failed frame needs the room.
 - After a frame is sighted, one damaged frame doesn't end synchronization if the following marker is
   legible and arrives where expected.
 - A frame that's due needs no marker if its body is lightly damaged, unless it's a phantom that
-  wouldn't be due at hold 0. Another message can only come out instead if the body also passes its
-  checksum in the wrong polarity, and that reading either needs no more corrections or has a
-  recognized marker on its side.
+  wouldn't be due at hold 0. If the body passes its checksum in the wrong polarity too, that reading
+  may come out instead, but only if it needs no more corrections or a recognized marker backs it.
+
+**What comes out**
+- A message is only delivered if its repaired packet passes its checksum, alone or combined. A
+  packet that's left with one wrong byte never passes.
 - A message's repair counts are exactly the bits that arrived wrong, and as zero, in its newest
   frame, compared with that message's frame.
+- At hold 0, clean frames that are sent back to back give those messages and no others, once each,
+  in order and with no repairs. That's as long as no stretch across a frame's start passes the
+  checksum too. It's only tested that ordinary messages have no such stretch, and crafted ones can
+  (see NOTES.md). What comes out of a gap between frames, or after the last one, isn't covered.
+
+**Holding and combining**
+- Whatever comes out at hold 0 comes out at every hold, on the same push, with the same bytes,
+  polarity and repair counts.
+- A failed frame, other than a phantom, is tried with every selection of the held frames, in each
+  polarity that their markers allow, and the confidences are added exactly. If any selection passes,
+  the best is delivered: the one with the fewest corrections, then the fewest frames, then the most
+  recent ones, and then the newest upright. It may be an older, similar message, as described above.
+- A held frame goes into one message at most. Until then it stays for 16 frames' time and no longer,
+  unless a newer failed frame needs the room.
+- A phantom never pushes out a held frame, and never goes into a combined message. It gives a
+  message just when hold 0 does.
+- A frame whose own marker is recognized is never ignored, whatever it overlaps. At holds 1 to 3, it
+  gives a message or is held, unless its body is all zeros.
+- From a sighted frame until the next one ends, a pause that's at least 64 bits shorter than a frame
+  pushes out no held frame. That needs the next frame's marker to be recognized, no stray marker in
+  the first frame or the pause, and nothing to have been held already for over 14 frames' time.
+
+These rules don't promise that two damaged copies give their message. **Nothing rules out a stray
+marker, and a message's own bits can make one, with no noise at all.** It can push out a copy, or
+make a phantom of a copy that has lost its marker. About 1 short message in 800 has one at a
+capacity of 160, but 1 in 6 at a few capacities, such as 195 and 706. REVIEWS.md has examples.
+
+**Limits and crashes**
 - Every capacity from 1 to 65,535 is accepted, with any message that fits and any hold from 0 to 3,
   and nothing else is. A bad capacity is reported before a bad hold. `frame_size` is the number of
   bits that `encode` gives.
