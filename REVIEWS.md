@@ -1,5 +1,98 @@
 # Reviews
 
+## 2027-01-09, again, of 1663b9a
+Two bugs were found, and both need a hold. The decoder keeps to the letter of NOTES.md's rules for
+combining in each, so a cure may have to change those. The bug in the review below is still there.
+
+### Bug 1: two messages can combine into a third that nobody sent
+It takes messages that hold a record with its own CRC-32, low byte first, as gzip and Ethernet store
+theirs. They have to differ in that record and somewhere else too. Nothing here is crafted. Send 5
+sacks to ward 1 and 8 to ward 2, through README.md's noise that flips two bits in 15:
+
+```sh
+python3 - <<'END' | out/relay receive 160 1
+import random, subprocess, sys, zlib
+def line(ward, order): return ward + order + zlib.crc32(order).to_bytes(4, "little") + b"\n"
+lines = line(b"Ward 1: ", b"send 5 sacks") + line(b"Ward 2: ", b"send 8 sacks")
+air = subprocess.check_output(["out/relay", "send", "160"], input=lines)
+random.seed(452)
+noisy = [round((20 if bit == 100 else -20) + random.gauss(0, 18)) for bit in air]
+sys.stdout.buffer.write(bytes(value & 255 for value in noisy))
+END
+```
+
+**The right answer** is nothing, or one of the two. A message "may hold any bytes", and README.md
+says that similar ones may "give either one". Its worst odds that a bad frame passes a checksum at
+hold 1 are 1 in 700 million.
+
+**The program** prints "Ward 1: send 8 sacks", from 2 frames, and not as a repeat. The record's own
+CRC-32 is right too, so the daemon can't catch it. These are the counts for random wards and orders,
+at a capacity of 160:
+
+| Copies of each | Bits flipped | Hold | The record's CRC-32 | Pairs | Messages that nobody sent |
+|-|-|-|-|-|-|
+| 1 | 13% | 1 | Low byte first | 100,000 | 38 |
+| 2 | 11% | 1 | Low byte first | 100,000 | 62 |
+| 3 | 13% | 1 | Low byte first | 50,000 | 26 |
+| 1 | 13% | 0 | Low byte first | 100,000 | 0 |
+| 1 | 13% | 1 | High byte first | 100,000 | 0 |
+
+Messages of two such records do it too. Plain text never did.
+
+### Bug 2: an old message comes out again on hiss, or in place of an unlike one
+README.md only warns of this for *similar* messages, and the review below says that unlike ones
+never combined. They do, if the held copy only just failed. Send a warning twice, with a fade over
+its first copy. Follow it with four clean copies of the all-clear, and then an idle radio's hiss:
+
+```sh
+echo 'The bridge is out' | out/relay send 32 > out/old
+{ head -c 368 out/old; head -c 320 /dev/zero; cat out/old
+  echo 'All clear, come up' | out/relay send 32 4
+  printf '\003\375%.0s' $(seq 344); } | out/relay receive 32 1
+```
+
+**The right answer** is the warning and then the all-clears, as at hold 0. Nothing was sent after
+them, no two messages are similar, and the link never inverted a bit.
+
+**The program** ends with "The bridge is out" again, after the all-clears, at holds 1 to 3. It's
+"inverted, 339 bits corrected, 0 filled, 2 frames", and **isn't marked as a repeat**, so it looks
+like news.
+
+A weaker message can do what the hiss did, and is then lost:
+
+```sh
+echo 'We need a doctor' | out/relay send 32 | LC_ALL=C tr '\144\234' '\041\337' > out/weak
+{ head -c 80 out/old; head -c 320 /dev/zero; tail -c 288 out/old; cat out/old
+  head -c 64 out/weak; head -c 324 /dev/zero; tail -c 300 out/weak
+  head -c 364 out/weak; head -c 324 /dev/zero; } | out/relay receive 32 1
+```
+
+**The right answer** is each message once. That's what comes out if the faded first copy is left
+out. **The program** prints "The bridge is out" twice, and never "We need a doctor".
+
+Both are common in noise. At a capacity of 160 and hold 1, I took nights on which a message's first
+copy failed and its second was clean. Hiss came next, or else two copies of an unlike message, each
+with 45% of its body, which together were enough:
+
+| The first copy's damage | Nights | Out again on hiss | The unlike message is lost |
+|-|-|-|-|
+| Noise that flips 11%, with real confidences | About 1,900 | 13% | 11% at equal strength |
+| Noise that flips 1 bit in 18, with equal confidences | About 600 | 16% | 22% at equal strength |
+| A fade of about half the body | About 850 | 0.1% | 1.5% at 30% of the strength |
+
+### What else was tried
+All of it used the released C library, and found nothing more.
+- 60,000 runs of four similar orders in plain text, at hold 3, some without markers. All of the
+  40,000 combined messages had really been sent.
+- Clean frames at every capacity up to 600, at holds 0 and 3, with gaps of zeros, hiss, a carrier or
+  a tone, which the proofs don't cover. The messages were empty, all zeros, all ones or repeated
+  letters. Each came out once, on the right push, and nothing else did.
+- 20,000 decoders that were made on one thread, moved, fed on a second and freed on a third. Memory
+  stayed flat. A fork and a 32 KB stack were fine too.
+- More than 2^32 pushes into one decoder, and then two copies, which still combined.
+- A null pointer for an empty message, 64-bit capacities and holds, strict C99, C++ and static
+  linking.
+
 ## 2027-01-09, of 13c9c1a
 One bug was found, and it needs a fade and an unlucky message. No panic or growing memory was seen.
 
