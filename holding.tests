@@ -18,6 +18,11 @@ fn inverted_and_unmarked(values: [i8]) -> List<i8> { inverted(unmarked(values)) 
 fn inverted(values: [i8]) -> List<i8> { values.map(value => -value) }
 fn unmarked(values: [i8]) -> List<i8> { zeros(64) + values[64..] }
 fn hiss(count: Size) -> List<i8> { List.filled_by(count, at => i8(3 - at % 2 * 6)) }
+fn weak(values: [i8]) -> List<i8> { values.map(value => value / 3) }
+
+fn faded(start: Size, end: Size, values: [i8]) -> List<i8> {
+  values[..start] + zeros(end - start) + values[end..]
+}
 
 fn with_marker_at(start: Size, values: [i8]) -> List<i8> {
   values[..start] + clean(a)[..64] + values[start + 64..]
@@ -89,6 +94,24 @@ test "two frames outvote a third, however strong or weak they all are" {
   stream = [64, 272, 480].flat_map(start => with_wrong_signs(start, clean(a, level)))
   expect deliveries(2, stream) == [(2064, made(a, 3, corrected: 208))]
   expect deliveries(1, stream).is_empty()
+}
+
+test "a copy that only just failed doesn't come out again on hiss" {
+  clear = "All clear, come up"
+  stream = faded(368, 688, clean(a)) + clean(a) + clean(clear).repeat(4) + hiss(688)
+  expect deliveries(each(1..=3), stream) == [
+    (1376, made(a)),
+    (2064, made(clear)),
+    (2752, repeated(clear)),
+    (3440, repeated(clear)),
+    (4128, repeated(clear)),
+  ]
+}
+
+test "nor does it take the place of a weaker message" {
+  call = "We need a doctor"
+  stream = faded(80, 400, clean(a)) + clean(a) + weak(back(call)) + weak(front(call))
+  expect deliveries(each(1..=3), stream) == [(1376, made(a)), (2752, made(call, 2, 324))]
 }
 
 test "a frame is held for 16 frames' time, and no longer" {
