@@ -114,6 +114,12 @@ test "nor does it take the place of a weaker message" {
   expect deliveries(each(1..=3), stream) == [(1376, made(a)), (2752, made(call, 2, 324))]
 }
 
+test "a failed order doesn't take its correction's place" {
+  correction = "Send 8 sacks"
+  stream = front("Send 5 sacks") + weak(back(correction)) + weak(front(correction))
+  expect deliveries(each(1..=3), stream) == [(2064, made(correction, 2, 324))]
+}
+
 test "a frame is held for 16 frames' time, and no longer" {
   expect deliveries(1, front(a) + zeros(10_320) + back(a)) == [(11_696, made(a, 2, 324))]
   expect deliveries(1, front(a) + zeros(10_321) + back(a)).is_empty()
