@@ -40,6 +40,20 @@ pub spec fn follows_marker(received: [i8], polarity: Polarity) -> Bool {
     and if marker.recognize(received[..marker.size]) is some(marked) { marked == polarity }
 }
 
+// Whether each of its frames fits the one that was sent, in the polarity that it's added in.
+pub spec fn Selection.fits(self, newest: [i8], held: [Entry<i8>], sent: [Bool]) -> Bool {
+  newest.size == sent.size
+    and sent.size >= marker.size
+    and frame.fits(newest, sent, @newest)
+    and every index in 0..3 {
+      if @held[index] is some(polarity) {
+        index < held.size
+          and held[index].items.size == sent.size
+          and frame.fits(held[index].items, sent, polarity)
+      }
+    }
+}
+
 // Returns the held frames that it leaves out.
 pub spec fn Selection.others(self, held: [Entry<i8>]) -> [Entry<i8>] {
   @unless_taken(held, 0) + @unless_taken(held, 1) + @unless_taken(held, 2)

@@ -92,6 +92,33 @@ pub fn count_repairs(received: [i8], sent: [Bool], polarity: Polarity) -> Repair
   Repairs { corrected, filled }
 }
 
+// Whether what arrived could be a copy of the frame that was sent. In the 64 coded bits of any four
+// bytes in a row, the values with the wrong sign may carry at most 3/8 of the confidence. Another
+// message's frame has about half of them wrong, in the bytes where it differs.
+pub fn fits(received: [i8], sent: [Bool], polarity: Polarity) -> Bool {
+  require received.size == sent.size, received.size >= marker.size
+
+  // No fade is held against a copy, however deep or uneven it is.
+  claim if every at in marker.size..sent.size { not agrees(received[at], not sent[at], polarity) } {
+    result
+  }
+
+  byte_count = (received.size - marker.size) / 16
+  for first in 0..=byte_count - 4 {
+    var wrong = 0, total = 0
+    for index in 16 * first..16 * (first + 4) {
+      at = marker.size + interleaver.air_position(index, byte_count)
+      weight = Int(received[at]).abs()
+      total += weight
+      if agrees(received[at], not sent[at], polarity) { wrong += weight }
+    }
+
+    if 8 * wrong > 3 * total { return false }
+  }
+
+  true
+}
+
 pub proof fn clean_bits_need_no_repairs(received: [i8], sent: [Bool], polarity: Polarity) {
   require is_clean(received, sent, polarity)
 

@@ -73,6 +73,48 @@ test "silence and a steady carrier hold no message" {
   expect decode(received, 4, each(Polarity.all)) is none
 }
 
+// Returns a frame whose coded bits, in their order before interleaving, arrived with this much
+// support for what was sent. README.md gives the order of the rows.
+fn supported(sent: [Bool], polarity: Polarity, support: fn(Int) -> Int) -> List<i8> {
+  var received = List.filled(marker.size, i8(0))
+  for row in [0, 3, 6, 9, 12, 15, 2, 5, 8, 11, 14, 1, 4, 7, 10, 13] {
+    for index in row..sent.size - marker.size by 16 {
+      sign = if sent[received.size] == (polarity is :upright) { 1 } else { -1 }
+      received.push(i8(sign * support(index)))
+    }
+  }
+
+  received
+}
+
+// At a capacity of 3, there are nine bytes and the closing zero.
+test "two bytes are weighed together if they're among any four in a row" {
+  (sent, polarity) = (encode("hi", 3), each(Polarity.all))
+  (bad, good) = (each(0..10), each(0..10))
+  received = supported(sent, polarity, index => {
+    if index == 16 * bad + 15 { -3 } else if index == 16 * good { 5 } else { 0 }
+  })
+
+  // Every four that have the bad byte need the good one too.
+  expect fits(received, sent, polarity) == (min(bad, 6) <= good <= max(bad, 3))
+}
+
+test "the wrong signs may carry 3/8 of the confidence, and no more" {
+  (sent, polarity) = (encode("hi", 3), each(Polarity.all))
+  (wrong, right, is_enough) = each((0, 0, true), (1, 0, false), (75, 125, true), (76, 126, false))
+  received = supported(sent, polarity, index => [-wrong, right, 0, 0][index % 4])
+  expect fits(received, sent, polarity) == is_enough
+}
+
+test "the marker doesn't count toward a fit, and -128 counts in full" {
+  sent = List.filled(size(1), true)
+  var received = List.filled(marker.size, i8(-128)) + List.filled(128, i8(0))
+  (received[64], received[72], received[80]) = (-128, 107, 107)
+  expect fits(received, sent, :upright)
+  received[80] = 106
+  expect not fits(received, sent, :upright)
+}
+
 test "repairs are counted by kind" {
   sent = [true, true, true, false, false, false]
   expect count_repairs([9, -1, 0, -128, 127, 5], sent, :upright)

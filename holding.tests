@@ -1,7 +1,9 @@
 // What a decoder with a hold gives, push by push.
 
+import codec
 import random
 import ./channel
+import ./frame
 import ./radiolink { Decoder, Message, Polarity, Repairs }
 
 const a = "The bridge is out"
@@ -118,6 +120,29 @@ test "a failed order doesn't take its correction's place" {
   correction = "Send 8 sacks"
   stream = front("Send 5 sacks") + weak(back(correction)) + weak(front(correction))
   expect deliveries(each(1..=3), stream) == [(2064, made(correction, 2, 324))]
+}
+
+// Returns a copy with noise added a little at a time, until it's beyond repair.
+fn only_just_failed(text: Str, edit rng: random.Rng) -> List<i8> {
+  var values = channel.clean(radiolink.encode(text, 32))
+  while frame.decode(values, 32, :upright) is not none {
+    channel.add_noise(edit values[64..], 0.2, edit rng)
+  }
+
+  values
+}
+
+test "whatever follows a copy that only just failed, only its own message comes out" (seed: u32) {
+  var rng = random.new(seed)
+  (older, newer) = (codec.hex(rng.bytes(8)), codec.hex(rng.bytes(8)))
+  failed = only_just_failed(older, edit rng)
+  divisor = i8(rng.between(1, 40))
+  (following, expected) = each<(List<i8>, List<(Int, Message)>)>(
+    (hiss(688), []),
+    (channel.static(688, edit rng), []),
+    (back(newer) + front(newer), [(2064, made(newer, 2, 324))]),
+  )
+  expect deliveries(each(1..=3), failed + following.map(value => value / divisor)) == expected
 }
 
 test "a frame is held for 16 frames' time, and no longer" {

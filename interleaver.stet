@@ -24,7 +24,7 @@ fn is_whitened(index: Size) -> Bool { whitening[index % whitening_period] }
 
 // Returns where the coded bit with this index is sent. The rows go in the order 0, 3, 6 and so on,
 // modulo 16. No other stride leaves the code stronger when a fade takes several rows in turn.
-fn air_position(index: Size, column_count: Size) -> Size {
+pub fn air_position(index: Size, column_count: Size) -> Size {
   require index < row_count * column_count <= 1 << 56
 
   turn = 11 * (index % row_count) % row_count  // 11 is the inverse of 3, modulo 16.

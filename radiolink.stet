@@ -231,6 +231,13 @@ export fn Decoder.push(edit self, value: i8) -> Message? {
     message.repairs.counts(@heard(), frame.encode(message.bytes, @capacity), message.polarity)
   }
 
+  // No frame goes into a combined message that it doesn't fit.
+  claim if result is some(message) and message.frame_count > 1 {
+    combine.best_reading(@heard(), held, @capacity) is some(reading)
+      and message.is_from(reading)
+      and reading.selection.fits(@heard(), held, frame.encode(message.bytes, @capacity))
+  }
+
   // A frame is sighted by its marker or its checksum, and remembered for two frames' time.
   claim @was_sighted(0) == (frame.has_marker(@heard()) or result is not none)
   claim every age in 1..2 * period { @was_sighted(age) == (old self).was_sighted(age - 1) }
