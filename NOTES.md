@@ -24,6 +24,7 @@
 9. A held frame goes into one message at most.
 10. A phantom never pushes out a held frame, and never goes into a combined message.
 11. A frame whose own marker is recognized is never ignored, whatever it overlaps.
+12. No frame goes into a combined message that it doesn't fit.
 
 ## Other rules
 - A message comes out with the push that completes its frame. If a slip has shortened the last frame
@@ -49,6 +50,12 @@
   isn't all zeros. It isn't reported. It's tried with every selection of the held frames, by adding
   up their confidences exactly. Each counts in its marker's polarity, or in either if that wasn't
   recognized.
+- A frame *fits* a message if, for every four bytes in a row of the packet and its closing zero
+  byte, the values with the wrong sign carry at most 3/8 of the total confidence, by size, of those
+  bytes' 64 values. All zeros fit, and the marker doesn't count. A frame that's repaired alone
+  needn't fit.
+- A selection *passes* if it passes its checksum and every frame in it, the newest too, fits the
+  message in the polarity in which it was added.
 - If several selections pass, the reading that's delivered has the fewest corrections in the newest
   frame, then the fewest frames, then the most recent ones, then the newest frame upright. After
   that it has the held frames upright, the most recent first.

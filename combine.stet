@@ -80,7 +80,7 @@ fn all_selections() -> List<Selection> {
   all
 }
 
-// A selection that passed its checksum.
+// A selection that passed its checksum, and whose frames all fit the message.
 pub data Reading {
   selection: Selection,
   bytes: List<u8>,
@@ -164,7 +164,8 @@ pub fn try_selection(
 
   claim (result is not none)
     == (selection.suits(newest, held)
-      and frame.decode(add_up(selection, newest, held), capacity, :upright) is not none)
+      and frame.decode(add_up(selection, newest, held), capacity, :upright) is some(bytes)
+      and selection.fits(newest, held, frame.encode(bytes, capacity)))
   claim if result is some(reading) {
     reading.selection == selection
       and reading.bytes.size <= capacity
@@ -172,13 +173,21 @@ pub fn try_selection(
         frame.likeliest_packet(add_up(selection, newest, held), :upright),
         reading.bytes,
       )
+      and selection.fits(newest, held, frame.encode(reading.bytes, capacity))
       and reading.repairs.counts(newest, frame.encode(reading.bytes, capacity), selection.newest)
   }
 
   if not is_allowed(selection, newest, held) { return none }
   bytes = try frame.decode(add_up(selection, newest, held), capacity, :upright)
-  repairs = frame.count_repairs(newest, frame.encode(bytes, capacity), selection.newest)
-  Reading { selection, bytes, repairs }
+
+  // A sum can pass its checksum when one frame outvotes another that carried something else.
+  sent = frame.encode(bytes, capacity)
+  if not frame.fits(newest, sent, selection.newest) { return none }
+  for index, part in selection.held {
+    if part is some(polarity) and not frame.fits(held[index].items, sent, polarity) { return none }
+  }
+
+  Reading { selection, bytes, repairs: frame.count_repairs(newest, sent, selection.newest) }
 }
 
 fn is_allowed(selection: Selection, newest: [i8], held: [Entry<i8>]) -> Bool {

@@ -61,9 +61,15 @@ fn taken(newest: [i8], held: [List<i8>]) -> List<Bool>? {
 }
 
 test "the fewest corrections come before the fewest frames" {
+  // It's unsure wherever the two messages differ, so it fits both.
   rival = clean("b").map(value => value.sign() * 127)
-  expect best(third(2), [rival])?.bytes == "b".bytes
-  expect taken(third(2), [third(0), third(1), rival]) == [true, true, false]
+  var newest = third(2)
+  for at, value in rival {
+    if newest[at].sign() != value.sign() { newest[at] = newest[at].sign() }
+  }
+
+  expect best(newest, [rival])?.bytes == "b".bytes
+  expect taken(newest, [third(0), third(1), rival]) == [true, true, false]
 }
 
 test "the fewest frames come before the most recent ones" {
@@ -77,11 +83,13 @@ test "then the most recent frames are taken" {
   expect taken(third(2), [third(0), third(1), third(1)]) == [true, false, true]
 }
 
+// Two values of a marker are too few to be recognized, and don't count toward a fit.
 test "then the newest frame is taken to be upright" {
-  var newest = unmarked(channel.keeping(clean("a"), 64, 66))
-  newest[64] *= -1
+  var newest = channel.keeping(clean("a"), 0, 0)
+  newest[2..].fill(0)
+  newest[0] *= -1
   expect best(newest, [clean("a")])?.selection.newest == :upright
-  newest[65] *= -1
+  newest[1] *= -1
   expect best(newest, [clean("a")])?.selection.newest == :inverted
 }
 

@@ -98,6 +98,25 @@ test "two frames outvote a third, however strong or weak they all are" {
   expect deliveries(1, stream).is_empty()
 }
 
+test "those only just fit, so they give nothing if any one's wrong values are a little stronger" {
+  var frames = [64, 272, 480].map(start => with_wrong_signs(start, clean(a)))
+  expect deliveries(each(2, 3), frames.flat_map(values => copy values))
+    == [(2064, made(a, 3, corrected: 208))]
+
+  which = each(0..3)
+  for edit value in frames[which][64 + 208 * which..][..208] { value += value.sign() }
+  expect deliveries(each(0..=3), frames.flat_map(values => copy values)).is_empty()
+}
+
+test "a frame that's repaired alone needn't fit" {
+  // The closing zero byte is the last of 39 in each row, and value 297 is its last coded bit.
+  var values = clean(a, 2)
+  for at in 64 + 38..688 by 39 { values[at] /= 2 }
+  values[297] *= -100
+  expect not frame.fits(values, radiolink.encode(a, 32), :upright)
+  expect deliveries(each(0..=3), values) == [(688, made(a, corrected: 1))]
+}
+
 test "a copy that only just failed doesn't come out again on hiss" {
   clear = "All clear, come up"
   stream = faded(368, 688, clean(a)) + clean(a) + clean(clear).repeat(4) + hiss(688)
@@ -136,11 +155,14 @@ test "whatever follows a copy that only just failed, only its own message comes 
   var rng = random.new(seed)
   (older, newer) = (codec.hex(rng.bytes(8)), codec.hex(rng.bytes(8)))
   failed = only_just_failed(older, edit rng)
+
+  // A front or a back is so near to enough that some messages come from it alone.
+  copies = faded(64, 438, clean(newer)) + faded(314, 688, clean(newer))
   divisor = i8(rng.between(1, 40))
   (following, expected) = each<(List<i8>, List<(Int, Message)>)>(
     (hiss(688), []),
     (channel.static(688, edit rng), []),
-    (back(newer) + front(newer), [(2064, made(newer, 2, 324))]),
+    (copies, [(2064, made(newer, 2, 374))]),
   )
   expect deliveries(each(1..=3), failed + following.map(value => value / divisor)) == expected
 }
@@ -257,8 +279,8 @@ test "noise that loses nearly every frame loses few that are sent twice" {
 
 // These are the limits that README.md gives.
 test "similar messages may combine, and give the older one again with the newer one's counts" {
-  (older, newer) = ("Send 5 sacks", "Send 8 sacks")
-  stream = clean(older) + front(older) + back(newer).map(value => value / 3)
+  older = "Send 10 sacks"
+  stream = clean(older) + front(older) + weak(back("Send 67 sacks"))
   expect deliveries(1, stream)
     == [(688, made(older)), (2064, Message { ..made(older, 2, 324, 23), is_repeat: true })]
 }

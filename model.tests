@@ -55,6 +55,19 @@ fn alone(heard: Heard) -> Message? {
   passing.min_by(message => message.repairs.corrected)
 }
 
+// A body is sent in 16 rows, each of which has one coded bit of each of the eight bytes in turn.
+fn Part.fits(self, bytes: [u8]) -> Bool {
+  sent = frame.encode(bytes, capacity)
+  support = List.filled_by(period, at => {
+    sign(@polarity) * @heard.values[at] * if sent[at] { 1 } else { -1 }
+  })
+
+  [0, 1, 2, 3, 4].all(first => {
+    four = List.filled_by(64, i => support[64 + 8 * (i / 4) + first + i % 4])
+    F64(four.sum(it => max(-it, 0))) <= 0.375 * F64(four.sum(it => it.abs()))
+  })
+}
+
 fn Model.combined(edit self, newest: Heard) -> Message? {
   var selections = newest.parts().map(part => List.filled(1, part))
   for heard in reverse @held {
@@ -66,7 +79,9 @@ fn Model.combined(edit self, newest: Heard) -> Message? {
       total: i16(parts.sum(part => sign(part.polarity) * part.heard.values[at])),
     })
 
-    (message_from(parts, try frame.decode(sums, capacity, :upright)), copy parts)
+    bytes = try frame.decode(sums, capacity, :upright)
+    if not parts.all(part => part.fits(bytes)) { return none }
+    (message_from(parts, bytes), copy parts)
   })
 
   best = passing.min_by(
