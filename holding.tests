@@ -9,8 +9,8 @@ import ./radiolink { Decoder, Message, Polarity, Repairs }
 const a = "The bridge is out"
 const b = "Send rice"
 
-fn clean(text: Str, level: i8 = 100) -> List<i8> {
-  radiolink.encode(text, 32).map(bit => if bit { level } else { -level })
+fn clean(text: Str, level: i8 = 100, capacity: Int = 32) -> List<i8> {
+  radiolink.encode(text, capacity).map(bit => if bit { level } else { -level })
 }
 
 fn front(text: Str) -> List<i8> { channel.keeping(clean(text), 64, 364) }
@@ -35,9 +35,9 @@ fn with_wrong_signs(start: Size, values: [i8]) -> List<i8> {
 }
 
 // Returns each message with the number of its push, counted from 1.
-fn deliveries(hold: Int, stream: [i8]) -> List<(Int, Message)> {
-  var decoder = Decoder.with_hold(32, hold), found = List<(Int, Message)>()
-  for at, value in stream + zeros(688) {
+fn deliveries(hold: Int, stream: [i8], capacity: Int = 32) -> List<(Int, Message)> {
+  var decoder = Decoder.with_hold(capacity, hold), found = List<(Int, Message)>()
+  for at, value in stream + zeros(radiolink.frame_size(capacity)) {
     if decoder.push(value) is some(message) { found.push((at + 1, message)) }
   }
 
@@ -253,6 +253,19 @@ test "any other phantom gives no message, even if it passes its checksum" {
   expect deliveries(hold, before + phantom) == deliveries(hold, before)
   expect deliveries(hold, before + unmarked(clean(b))).last()?.0 == before.size + 688
   expect deliveries(0, before + phantom).is_empty()
+}
+
+test "a phantom that passes its checksum alone comes out after a combined frame too" {
+  stream = front(a) + zeros(688) + unmarked(back(a)) + with_marker_at(200, unmarked(clean(b)))
+  expect deliveries(each(1..=3), stream) == [(2064, made(a, 2, 388)), (2752, made(b, 1, 64, 40))]
+}
+
+// At this capacity, the message's own bits pass for a marker at value 833.
+test "a copy that has lost its marker is combined, though its own bits make a phantom of it" {
+  order = "Send 8 sacks"
+  sent = clean(order, capacity: 195)
+  stream = channel.keeping(sent, 2004, 3296) + unmarked(channel.keeping(sent, 64, 1356))
+  expect deliveries(each(1..=3), stream, 195) == [(6592, made(order, 2, 2004))]
 }
 
 // A deviation of 0.9 flips two bits in fifteen.
