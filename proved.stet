@@ -100,8 +100,6 @@ pub fn repairs_a_damaged_frame(
 
 // A frame that's due needs no marker at all. With nothing to show its polarity, another message
 // can only come out if that passes its checksum too, and fits what was heard at least as well.
-//
-// At holds 1 to 3, it's only lost if it's a phantom that wouldn't be due at hold 0.
 pub fn repairs_an_unmarked_frame(
   edit decoder: Decoder,
   bytes: [u8],
@@ -110,9 +108,6 @@ pub fn repairs_an_unmarked_frame(
   strength: Strength,
 ) -> Message? {
   spec sent = frame.encode(bytes, old decoder.capacity)
-  spec is_due_at_hold_0 = (old decoder).hold() == 0
-    or (old decoder).was_sighted_unaided(0)
-    or (old decoder).was_sighted_unaided(received.size)
 
   proved require bytes.size <= decoder.capacity and received.size == sent.size
   proved require decoder.was_sighted(0) or decoder.was_sighted(received.size)
@@ -123,9 +118,8 @@ pub fn repairs_an_unmarked_frame(
     strength,
   )
 
-  claim result is not none or (not is_due_at_hold_0 and overlaps_another(decoder))
-  claim if result is not none
-      and frame.decode(received, old decoder.capacity, polarity.opposite()) is none {
+  claim result is not none
+  claim if frame.decode(received, old decoder.capacity, polarity.opposite()) is none {
     result is some(message) and message.bytes == bytes and message.polarity == polarity
   }
 
@@ -138,18 +132,12 @@ pub fn repairs_an_unmarked_frame(
   for at, value in received {
     invariant decoder.heard() == ((old decoder).heard() + received)[at..at + received.size]
     invariant if at < received.size {
-      (decoder.was_sighted(at) or decoder.was_sighted(received.size + at))
-        and if is_due_at_hold_0 {
-          decoder.hold() == 0
-            or decoder.was_sighted_unaided(at)
-            or decoder.was_sighted_unaided(received.size + at)
-        }
-    } else if latest is some(message) {
-      frame.decode(received, decoder.capacity, message.polarity) == message.bytes
+      decoder.was_sighted(at) or decoder.was_sighted(received.size + at)
+    } else {
+      latest is some(message)
+        and frame.decode(received, decoder.capacity, message.polarity) == message.bytes
         and (frame.has_marker(received)
           or message.repairs.corrected <= wrong_count(received, sent, polarity, sent.size))
-    } else {
-      not is_due_at_hold_0 and overlaps_another(decoder)
     }
 
     latest = decoder.push(value)

@@ -256,6 +256,15 @@ export fn Decoder.push(edit self, value: i8) -> Message? {
       and if result is some(message) { message.frame_count == 1 and was_due_unaided }
   }
 
+  // A frame that's marked or due is never ignored, whatever it overlaps. It only gives nothing if
+  // it's silent, or if it fails both alone and with every selection of the held frames.
+  claim if (frame.has_marker(@heard()) or was_due) and result is none {
+    read_alone(@heard(), @capacity, marker.recognize(@heard()[..marker.size])) is none
+      and if is_beyond_repair(@heard(), @capacity) {
+        combine.best_reading(@heard(), held, @capacity) is none
+      }
+  }
+
   // A frame whose own marker is recognized is never ignored, whatever it overlaps.
   claim if frame.has_marker(@heard()) and @heard()[marker.size..].any(heard => heard != 0) {
     result is not none or @still_holds(@held.adding(held, @heard()))
