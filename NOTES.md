@@ -1,10 +1,7 @@
 # Notes
 
 ## Open questions about the spec
-- Should a phantom that passes its checksum alone give its message? The ticket on pauses says that
-  no phantom does at holds 1 to 3, but hold 0 delivers it, so dropping it would break rule 8. Rule 8
-  wins: a phantom is delivered just when hold 0 would deliver it. One that's only due because of a
-  combined message is dropped as the ticket says, though delivering it too would be simpler.
+None.
 
 ## Rules that must always hold
 1. A clean transmission comes back byte for byte, whether it's inverted or not. Senders are trusted,
@@ -22,9 +19,10 @@
 8. Holding frames never costs me a message. Whatever comes out at hold 0 comes out at every hold, on
    the same push, with the same bytes, polarity and repair counts.
 9. A held frame goes into one message at most.
-10. A phantom never pushes out a held frame, and never goes into a combined message.
-11. A frame whose own marker is recognized is never ignored, whatever it overlaps.
+10. A phantom never pushes out a held frame.
+11. A frame that's marked or due is never ignored, whatever it overlaps.
 12. No frame goes into a combined message that it doesn't fit.
+13. A due frame with a lightly damaged body needs no marker, at every hold and with no exception.
 
 ## Other rules
 - A message comes out with the push that completes its frame. If a slip has shortened the last frame
@@ -36,20 +34,15 @@
 - A frame is *due* if one was sighted exactly one or two frames before it. One that's neither marked
   nor due is lost. So the first frame after a slip, or after a gap, needs its marker.
 - Noise looks like a marker about once in a million bits, and the decoder then reports a lock for
-  two frames' time. That can make a phantom of a real frame that has lost its marker, but never
-  hides one that hold 0 would deliver.
+  two frames' time. That can keep a real frame from being held, but never from being tried.
 - A decoder's *hold*, from 0 to 3, is how many failed frames it keeps. Any other is refused as a bad
   hold, but a bad capacity is reported first.
 - A *phantom* is a frame that's due, whose own marker isn't recognized, and that overlaps another.
   Either a marker is recognized, in either polarity, in some later 64 values that lie wholly inside
   it, or a frame was sighted that ended before it by less than one frame's time.
-- At holds 1 to 3, a phantom isn't tried with the held frames and isn't held, and those age as
-  usual. It gives no message, unless hold 0 would give one (rule 8). For that it has to pass its
-  checksum alone, and be due from a frame that hold 0 would have sighted too.
-- A *failed* frame is marked or due, isn't a phantom, can't be repaired alone, and has a body that
-  isn't all zeros. It isn't reported. It's tried with every selection of the held frames, by adding
-  up their confidences exactly. Each counts in its marker's polarity, or in either if that wasn't
-  recognized.
+- A *failed* frame is marked or due, can't be repaired alone, and has a body that isn't all zeros.
+  It isn't reported. It's tried with every selection of the held frames, by adding up their
+  confidences exactly. Each counts in its marker's polarity, or in either if that wasn't recognized.
 - A frame *fits* a message if, for every four bytes in a row of the packet and its closing zero
   byte, the values with the wrong sign carry at most 3/8 of the total confidence, by size, of those
   bytes' 64 values. All zeros fit, and the marker doesn't count. A frame that's repaired alone
@@ -60,8 +53,8 @@
   frame, then the fewest frames, then the most recent ones, then the newest frame upright. After
   that it has the held frames upright, the most recent first.
 - Frames that gave a message are forgotten, and the others stay. If nothing passes, the failed frame
-  is held, and pushes out the oldest if there's no room. A held frame can be used by one that ends
-  at most 16 frames' time after it did.
+  is held, unless it's a phantom, and pushes out the oldest if there's no room. A held frame can be
+  used by one that ends at most 16 frames' time after it did.
 - Every message says how many frames made it, and whether it's a *repeat*: the same bytes as one of
   the last four deliveries, repeats included, made at most 16 frames' time before. Repeats are still
   delivered. If exactly one frame's worth of zeros is inserted halfway through a body, each half may

@@ -216,10 +216,14 @@ test "three copies may each have a pause after them" {
   expect deliveries(each(0, 1), stream).is_empty()
 }
 
-test "a phantom isn't combined, even if it's really a copy" {
+test "a phantom that's really a copy is combined, but isn't held" {
   expect deliveries(1, front(a) + unmarked(back(a))) == [(1376, made(a, 2, 388))]
   expect deliveries(0, front(a) + unmarked(back(a))).is_empty()
-  expect deliveries(each(0..=3), front(a) + with_marker_at(200, unmarked(back(a)))).is_empty()
+
+  (phantom, hold) = (with_marker_at(200, unmarked(back(a))), each(1..=3))
+  expect deliveries(hold, front(a) + phantom) == [(1376, made(a, 2, 324, 36))]
+  expect deliveries(0, front(a) + phantom).is_empty()
+  expect deliveries(hold, clean(b) + phantom + front(a)) == [(688, made(b))]
 }
 
 test "a frame with its own marker isn't a phantom, whatever it overlaps" {
@@ -245,12 +249,15 @@ test "a phantom that hold 0 delivers comes out at every hold" {
   expect deliveries(each(1..=3), stream) == deliveries(0, stream)
 }
 
-// Here the phantom is only due thanks to a combined message, so hold 0 wouldn't read it.
-test "any other phantom gives no message, even if it passes its checksum" {
+// Here the phantom is only due thanks to a combined message, so hold 0 doesn't read it.
+test "so does any other that passes its checksum" {
   hold = each(1..=3)
-  before = front(a) + zeros(688) + unmarked(back(a)) + unmarked(clean(b)).repeat(each(0..=2))
+  between = each(0..=2)
+  before = front(a) + zeros(688) + unmarked(back(a)) + unmarked(clean(b)).repeat(between)
   phantom = with_marker_at(200, unmarked(clean(b)))
-  expect deliveries(hold, before + phantom) == deliveries(hold, before)
+  expect deliveries(hold, before + phantom)
+    == deliveries(hold, before)
+      + [(before.size + 688, Message { ..made(b, 1, 64, 40), is_repeat: between > 0 })]
   expect deliveries(hold, before + unmarked(clean(b))).last()?.0 == before.size + 688
   expect deliveries(0, before + phantom).is_empty()
 }

@@ -94,7 +94,7 @@ fn Model.combined(edit self, newest: Heard) -> Message? {
   )
 
   (message, parts) = best else {
-    @held = copy (@held + [newest]).last_items(@hold)
+    if not @is_phantom(newest) { @held = copy (@held + [newest]).last_items(@hold) }
     return none
   }
 
@@ -110,8 +110,7 @@ fn Model.is_phantom(self, heard: Heard) -> Bool {
       or @sighted.any(ended => 0 < heard.ended - ended < period))
 }
 
-// `at_hold_0` is what a model with no hold gave for the same value.
-fn Model.push(edit self, value: i8, at_hold_0: Message?) -> Message? {
+fn Model.push(edit self, value: i8) -> Message? {
   @stream.push(value)
   now = @stream.size
   heard = Heard { values: @stream.last_items(period), ended: now }
@@ -123,12 +122,7 @@ fn Model.push(edit self, value: i8, at_hold_0: Message?) -> Message? {
 
   @held.retain(old_one => now - old_one.ended <= 16 * period)
   has_body = heard.values[64..].any(it => it != 0)
-  message = try if @hold > 0 and @is_phantom(heard) {
-    at_hold_0
-  } else {
-    alone(heard) else if has_body { @combined(heard) } else { none }
-  }
-
+  message = try (alone(heard) else if has_body { @combined(heard) } else { none })
   @sighted.add(now)
   is_repeat = @delivered.last_items(4)
     .any(((bytes, made)) => bytes == message.bytes and now - made <= 16 * period)
@@ -176,10 +170,8 @@ fn bad_night(seed: u32) -> List<i8> {
 
 test "at every hold, the decoder gives what the plain one does" (seed: u32) {
   hold = each(0..=3)
-  var decoder = Decoder.with_hold(capacity, hold), model = Model { hold }, plain = Model { hold: 0 }
-  for value in bad_night(seed) {
-    expect decoder.push(value) == model.push(value, plain.push(value, none))
-  }
+  var decoder = Decoder.with_hold(capacity, hold), model = Model { hold }
+  for value in bad_night(seed) { expect decoder.push(value) == model.push(value) }
 }
 
 test "holding frames never costs a message" (seed: u32) {

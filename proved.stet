@@ -146,13 +146,6 @@ pub fn repairs_an_unmarked_frame(
   latest
 }
 
-// Whether the last frame's worth of values has no marker of its own, and overlaps another frame.
-pub spec fn overlaps_another(decoder: Decoder) -> Bool {
-  not frame.has_marker(decoder.heard())
-    and (frame.has_later_marker(decoder.heard())
-      or any age in 1..frame.size(decoder.capacity) { decoder.was_sighted(age) })
-}
-
 // Holding frames never costs a message. Whatever comes out at hold 0 comes out at every hold, on
 // the same push, with the same bytes, polarity and repair counts.
 pub fn holding_costs_nothing(capacity: Capacity, hold: Int, stream: [i8]) -> Bool {
@@ -164,9 +157,9 @@ pub fn holding_costs_nothing(capacity: Capacity, hold: Int, stream: [i8]) -> Boo
   for value in stream {
     invariant plain.heard() == holding.heard()
 
-    // The holding decoder knows just which frames the plain one has sighted.
+    // Combining only adds sightings, so every frame that's due without it is due with it.
     invariant every age in 0..2 * frame.size(capacity) {
-      plain.was_sighted(age) == holding.was_sighted_unaided(age)
+      if plain.was_sighted(age) { holding.was_sighted(age) }
     }
 
     found = holding.push(value)
@@ -182,30 +175,10 @@ pub fn holding_costs_nothing(capacity: Capacity, hold: Int, stream: [i8]) -> Boo
   true
 }
 
-// A phantom gives no message unless hold 0 does. This returns whether a new decoder with a hold and
-// one without agree on that for the stream's last push.
-pub fn agrees_with_hold_0(edit holding: Decoder, stream: [i8]) -> Bool {
-  proved require holding.hold() > 0 and holding.lock() is :searching
-  proved require holding.heard().all(value => value == 0)
-
-  claim succeeds and if overlaps_another(holding) { result }
-
-  var plain = Decoder.new(holding.capacity), agrees = true
-  for value in stream {
-    invariant plain.heard() == holding.heard() and holding.hold() > 0
-    invariant every age in 0..2 * frame.size(holding.capacity) {
-      plain.was_sighted(age) == holding.was_sighted_unaided(age)
-    }
-
-    agrees = (holding.push(value) is none) == (plain.push(value) is none)
-  }
-
-  agrees
-}
-
 // A short pause never pushes out a copy, whatever the radio gives for it. It follows a frame that
-// was sighted, and every frame that was held then is still there for the next frame's last value.
-pub fn outlasts_a_pause(edit decoder: Decoder, pause: [i8], following: [i8]) {
+// was sighted, and every frame that was held then is still there for the next frame's last value,
+// unless it has gone into a message. This returns how many have.
+pub fn outlasts_a_pause(edit decoder: Decoder, pause: [i8], following: [i8]) -> Int {
   spec period = frame.size(old decoder.capacity)
   spec held = (old decoder).held_frames()
   spec stream = (old decoder).heard() + pause + following
@@ -221,25 +194,33 @@ pub fn outlasts_a_pause(edit decoder: Decoder, pause: [i8], following: [i8]) {
 
   proved require every entry in held { entry.age <= 14 * period }
 
-  claim decoder.held_frames().size == held.size
-  claim every i, entry in decoder.held_frames() { entry.items == held[i].items }
+  claim decoder.held_frames().size == held.size - result
+  claim if result == 0 {
+    every i, entry in decoder.held_frames() { entry.items == held[i].items }
+  }
 
+  var used = 0
   for at, value in pause + following[..following.size - 1] {
     invariant if at < period { decoder.was_sighted(at) }
-    invariant every i, entry in decoder.held_frames() {
-      entry.items == held[i].items and entry.age == held[i].age + at
+    invariant 0 <= used and decoder.held_frames().size == held.size - used
+    invariant every entry in decoder.held_frames() { entry.age <= 14 * period + at }
+    invariant if used == 0 {
+      every i, entry in decoder.held_frames() { entry.items == held[i].items }
     }
 
     // Each stretch overlaps the frame before the pause, or has the next one's marker inside it.
     spec next = stream[at + 1..at + 1 + period]
     prove decoder.heard()[1..] + [value] == next
     prove if at + 1 >= period { frame.has_later_marker(next) }
-    hears_an_overlap(edit decoder, value)
+    used += hears_an_overlap(edit decoder, value)
   }
+
+  used
 }
 
-// A push that ends a stretch with no marker, which overlaps a frame, only ages the held frames.
-fn hears_an_overlap(edit decoder: Decoder, value: i8) {
+// A push that ends a stretch with no marker, which overlaps a frame, only ages the held frames, but
+// for those that go into a message. This returns how many do.
+fn hears_an_overlap(edit decoder: Decoder, value: i8) -> Int {
   spec period = frame.size(old decoder.capacity)
   spec held = (old decoder).held_frames()
   spec next = (old decoder).heard()[1..] + [value]
@@ -254,12 +235,17 @@ fn hears_an_overlap(edit decoder: Decoder, value: i8) {
     decoder.was_sighted(age) == (old decoder).was_sighted(age - 1)
   }
 
-  claim decoder.held_frames().size == held.size
-  claim every i, entry in decoder.held_frames() {
-    entry.items == held[i].items and entry.age == held[i].age + 1
+  claim 0 <= result and decoder.held_frames().size == held.size - result
+  claim every entry in decoder.held_frames() {
+    any earlier in held { entry.age == earlier.age + 1 }
   }
 
-  _ = decoder.push(value)
+  claim if result == 0 {
+    every i, entry in decoder.held_frames() { entry.items == held[i].items }
+  }
+
+  message = decoder.push(value) else return 0
+  message.frame_count - 1
 }
 
 // At hold 0, a run of clean frames gives its messages and no others, once each, in order and with

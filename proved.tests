@@ -16,14 +16,6 @@ test "real frames meet the conditions of the proved rules" {
   expect holding_costs_nothing(4, each(0..=3), halves + received)
 }
 
-test "so does a phantom, which is here a copy that hold 0 can't use" {
-  received = channel.clean(radiolink.encode("yak", 4))
-  var phantom = channel.keeping(received, 164, 240), decoder = Decoder.with_hold(4, each(1..=3))
-  phantom[..64].fill(0)
-  phantom[64..128].copy_from(received[..64])
-  expect agrees_with_hold_0(edit decoder, channel.keeping(received, 64, 140) + phantom)
-}
-
 test "so does a pause of static between two copies" {
   received = channel.clean(radiolink.encode("yak", 4))
   (first, second) = (channel.keeping(received, 64, 140), channel.keeping(received, 164, 240))
@@ -33,7 +25,7 @@ test "so does a pause of static between two copies" {
   for start in 1..240 + pause.size { expect marker.recognize(stream[start..start + 64]) is none }
 
   for value in first { _ = decoder.push(value) }
-  outlasts_a_pause(edit decoder, pause, second)
+  expect outlasts_a_pause(edit decoder, pause, second) == 0
   expect decoder.push(second[239])?.frame_count == 2
 }
 

@@ -12,7 +12,7 @@ import ./frame
 import ./marker
 import ./packet
 import ./shelf { Entry, Shelf }
-import ./sync { Sighting, Sync }
+import ./sync { Sync }
 import ./window { Window }
 
 pub type FrameCount = combine.FrameCount
@@ -97,11 +97,6 @@ pub spec fn Decoder.heard(self) -> [i8] { @recent.items() }
 // Whether a frame ended `age` values ago, as shown by its marker or its checksum.
 pub spec fn Decoder.was_sighted(self, age: Int) -> Bool { @sync.was_sighted(age) }
 
-// Whether hold 0 would have sighted it too. `holding_costs_nothing` in proved.stet shows that.
-internal spec fn Decoder.was_sighted_unaided(self, age: Int) -> Bool {
-  @sync.was_sighted_unaided(age)
-}
-
 // How many failed frames it keeps.
 pub spec fn Decoder.hold(self) -> Int { @held.room() }
 
@@ -113,23 +108,12 @@ spec fn Decoder.still_holds(self, frames: [Entry<i8>]) -> Bool {
   @held.has_aged(frames, @held.entries())
 }
 
-// Whether these values, as the frame that the next push ends, would be a phantom at holds 1 to 3.
+// Whether these values, as the frame that the next push ends, would be a phantom.
 spec fn Decoder.takes_for_phantom(self, received: [i8]) -> Bool {
   period = frame.size(@capacity)
-  @hold() > 0
-    and (@was_sighted(period - 1) or @was_sighted(2 * period - 1))
+  (@was_sighted(period - 1) or @was_sighted(2 * period - 1))
     and not frame.has_marker(received)
     and (frame.has_later_marker(received) or any age in 0..period - 1 { @was_sighted(age) })
-}
-
-// Whether it would read them, since they're marked or due. A phantom has to be due at hold 0 too.
-spec fn Decoder.reads(self, received: [i8]) -> Bool {
-  period = frame.size(@capacity)
-  if @takes_for_phantom(received) {
-    @was_sighted_unaided(period - 1) or @was_sighted_unaided(2 * period - 1)
-  } else {
-    frame.has_marker(received) or @was_sighted(period - 1) or @was_sighted(2 * period - 1)
-  }
 }
 
 // Whether a frame can't be repaired alone, and has a body that isn't all zeros.
@@ -197,8 +181,6 @@ export fn Decoder.with_hold(capacity: Int, hold: Int) -> Decoder fails Problem {
 export fn Decoder.push(edit self, value: i8) -> Message? {
   spec period = frame.size(old @capacity)
   spec was_due = (old self).was_sighted(period - 1) or (old self).was_sighted(2 * period - 1)
-  spec was_due_unaided =
-    (old self).was_sighted_unaided(period - 1) or (old self).was_sighted_unaided(2 * period - 1)
   spec held = (old self).held_frames()
 
   claim terminates
@@ -242,18 +224,14 @@ export fn Decoder.push(edit self, value: i8) -> Message? {
   claim @was_sighted(0) == (frame.has_marker(@heard()) or result is not none)
   claim every age in 1..2 * period { @was_sighted(age) == (old self).was_sighted(age - 1) }
 
-  // It's sighted unaided if that took no held frame, either now or to make it due.
-  claim @was_sighted_unaided(0)
-    == (frame.has_marker(@heard())
-      or (was_due_unaided and result is some(message) and message.frame_count == 1))
-  claim every age in 1..2 * period {
-    @was_sighted_unaided(age) == (old self).was_sighted_unaided(age - 1)
-  }
-
-  // A phantom never pushes out a held frame, and never goes into a combined message.
+  // A phantom never pushes out a held frame. Only those that went into its message are forgotten.
   claim if (old self).takes_for_phantom(@heard()) {
-    @still_holds(held)
-      and if result is some(message) { message.frame_count == 1 and was_due_unaided }
+    if result is some(message) and message.frame_count > 1 {
+      combine.best_reading(@heard(), held, @capacity) is some(reading)
+        and @still_holds(reading.selection.others(held))
+    } else {
+      @still_holds(held)
+    }
   }
 
   // A frame that's marked or due is never ignored, whatever it overlaps. It only gives nothing if
@@ -265,7 +243,7 @@ export fn Decoder.push(edit self, value: i8) -> Message? {
       }
   }
 
-  // A frame whose own marker is recognized is never ignored, whatever it overlaps.
+  // If its own marker is recognized, it's then held.
   claim if frame.has_marker(@heard()) and @heard()[marker.size..].any(heard => heard != 0) {
     result is not none or @still_holds(@held.adding(held, @heard()))
   }
@@ -281,7 +259,7 @@ export fn Decoder.push(edit self, value: i8) -> Message? {
   }
 
   // What a frame gives alone doesn't depend on anything that's held.
-  claim if (old self).reads(@heard()) {
+  claim if frame.has_marker(@heard()) or was_due {
     if read_alone(@heard(), @capacity, marker.recognize(@heard()[..marker.size])) is some(alone) {
       result is some(message) and message.is_like(alone)
     } else {
@@ -290,20 +268,21 @@ export fn Decoder.push(edit self, value: i8) -> Message? {
   }
 
   // A failed frame gives its best reading, and just the frames in that are forgotten. If there's
-  // none, it's held. Nothing else changes what's held, but time.
-  claim if not ((frame.has_marker(@heard()) or was_due) and is_beyond_repair(@heard(), @capacity))
-      or (old self).takes_for_phantom(@heard()) {
+  // none, it's held, unless it's a phantom. Nothing else changes what's held, but time.
+  claim if not ((frame.has_marker(@heard()) or was_due) and is_beyond_repair(@heard(), @capacity)) {
     @still_holds(held)
   } else if combine.best_reading(@heard(), held, @capacity) is some(reading) {
     result is some(message)
       and message.is_from(reading)
       and @still_holds(reading.selection.others(held))
+  } else if (old self).takes_for_phantom(@heard()) {
+    result is none and @still_holds(held)
   } else {
     result is none and @still_holds(@held.adding(held, @heard()))
   }
 
-  // A frame that's read is delivered if it can be repaired, in either polarity.
-  claim if (old self).reads(@heard()) {
+  // A frame that's marked or due is delivered if it can be repaired, in either polarity.
+  claim if frame.has_marker(@heard()) or was_due {
     every polarity: Polarity {
       if frame.decode(@heard(), @capacity, polarity) is not none { result is not none }
     }
@@ -332,36 +311,21 @@ export fn Decoder.push(edit self, value: i8) -> Message? {
   // Every position is searched, even when locked, so nothing earlier can hide a frame.
   marked = marker.recognize(received[..marker.size])
 
-  // What hold 0 would read is read even if it's a phantom, or holding could cost a message.
-  is_read = marked is not none
-    or (@sync.is_frame_due() and (@sync.is_frame_due_unaided() or not @is_phantom(marked)))
-  var message = if is_read {
+  var message: Message? = none
+  if marked is not none or @sync.is_frame_due() {
     // A frame is read alone first, so that nothing that's held can change what it gives.
-    read_alone(received, @capacity, marked) else {
-      is_silent = received[marker.size..].all(heard => heard == 0)
-      if is_silent or @is_phantom(marked) {
-        none
-      } else {
-        combine_or_hold(edit @held, received, @capacity)
-      }
+    message = read_alone(received, @capacity, marked)
+    if message is none and @held.room() > 0 and received[marker.size..].any(heard => heard != 0) {
+      message = read_combined(edit @held, received, @capacity)
+      if message is none and not @is_phantom(marked) { @held.add(received) }
     }
-  } else {
-    none
   }
 
   if edit message is some(found) {
     found.is_repeat = remember(edit @delivered, found.bytes, @capacity)
   }
 
-  sighting: Sighting = if marked is not none {
-    :unaided
-  } else if message is some(found) {
-    if found.frame_count == 1 and @sync.is_frame_due_unaided() { :unaided } else { :aided }
-  } else {
-    :missed
-  }
-
-  @sync.advance(sighting)
+  @sync.advance(marked is not none or message is not none)
   @held.advance()
   @delivered.advance()
   message
@@ -378,15 +342,13 @@ export fn Decoder.lock(self) -> Lock {
 }
 
 // Whether the frame that's just been heard, and that's due, overlaps another and has no marker of
-// its own. Two can't be on the air at once. Hold 0 has nothing to push out, so it has no phantoms.
+// its own. Two can't be on the air at once.
 fn Decoder.is_phantom(self, marked: Polarity?) -> Bool {
-  @held.room() > 0
-    and marked is none
-    and (@sync.would_overlap() or frame.has_later_marker(@recent.items()))
+  marked is none and (@sync.would_overlap() or frame.has_later_marker(@recent.items()))
 }
 
-// Returns the message that a frame beyond repair makes with held ones, or else holds it.
-fn combine_or_hold(edit held: Shelf<i8>, received: [i8], capacity: Capacity) -> Message? {
+// Returns the message that a frame beyond repair makes with held ones, and forgets those.
+fn read_combined(edit held: Shelf<i8>, received: [i8], capacity: Capacity) -> Message? {
   spec before = (old held).entries()
 
   require received.size == frame.size(capacity), held.width == received.size
@@ -405,14 +367,10 @@ fn combine_or_hold(edit held: Shelf<i8>, received: [i8], capacity: Capacity) -> 
       and message.is_from(reading)
       and identical(held.entries(), reading.selection.others(before))
   } else {
-    result is none and identical(held.entries(), held.adding(before, received))
+    result is none and identical(held.entries(), before)
   }
 
-  reading = combine.best_reading(received, held.entries(), capacity) else {
-    held.add(received)
-    return none
-  }
-
+  reading = try combine.best_reading(received, held.entries(), capacity)
   for index in reverse 0..max_hold {
     if reading.selection.has(index) { held.remove(index) }
   }

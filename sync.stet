@@ -15,32 +15,21 @@ pub type Lock =
   // The last frame was missed, but not the one before it.
   | coasting
 
-// Whether a frame was sighted, and whether that took held frames.
-pub type Sighting =
-  | missed
-  // Hold 0 would have missed it, since it was combined, or was only due thanks to one that was.
-  | aided
-  | unaided
-
 pub type Sync {
   // The number of bits in a frame.
   pub readonly period: Size,
   // For each recent bit, whether it was the last of a frame that was sighted.
-  sightings: Window<Sighting>,
+  sightings: Window<Bool>,
   // How many more bits it will take for the latest sighting to be forgotten.
   patience: Size = 0,
 } where sightings.size == 2 * period
   claim @patience <= 2 * @period
-  claim if @patience > 0 { @sightings.items()[@patience - 1] is not :missed }
-  claim every i in @patience..2 * @period { @sightings.items()[i] is :missed }
+  claim if @patience > 0 { @sightings.items()[@patience - 1] }
+  claim every i in @patience..2 * @period { not @sightings.items()[i] }
 
 // Whether a frame that was sighted ended this many bits before the latest one.
 pub spec fn Sync.was_sighted(self, age: Int) -> Bool {
-  0 <= age < 2 * @period and @sightings.items()[2 * @period - 1 - age] is not :missed
-}
-
-pub spec fn Sync.was_sighted_unaided(self, age: Int) -> Bool {
-  0 <= age < 2 * @period and @sightings.items()[2 * @period - 1 - age] is :unaided
+  0 <= age < 2 * @period and @sightings.items()[2 * @period - 1 - age]
 }
 
 pub fn Sync.new(period: Size) -> Sync {
@@ -49,21 +38,14 @@ pub fn Sync.new(period: Size) -> Sync {
   claim result.period == period
   claim every age: Int { not result.was_sighted(age) }
 
-  Sync { period, sightings: Window.new(2 * period, Sighting.missed) }
+  Sync { period, sightings: Window.new(2 * period, false) }
 }
 
 // Whether the next bit should be the last of a frame, since one ended one or two frames before it.
 pub fn Sync.is_frame_due(self) -> Bool {
   claim result == (@was_sighted(@period - 1) or @was_sighted(2 * @period - 1))
 
-  @sightings.items()[@period] is not :missed or @sightings.items()[0] is not :missed
-}
-
-// Whether that's so at hold 0 too.
-pub fn Sync.is_frame_due_unaided(self) -> Bool {
-  claim result == (@was_sighted_unaided(@period - 1) or @was_sighted_unaided(2 * @period - 1))
-
-  @sightings.items()[@period] is :unaided or @sightings.items()[0] is :unaided
+  @sightings.items()[@period] or @sightings.items()[0]
 }
 
 // Whether a frame that ends with the next bit would overlap one that was sighted.
@@ -74,18 +56,14 @@ pub fn Sync.would_overlap(self) -> Bool {
 }
 
 // Moves on by one bit.
-pub fn Sync.advance(edit self, sighting: Sighting) {
+pub fn Sync.advance(edit self, is_sighted: Bool) {
   claim never allocates
   claim @period == old @period
-  claim @was_sighted(0) == (sighting is not :missed)
-  claim @was_sighted_unaided(0) == (sighting is :unaided)
+  claim @was_sighted(0) == is_sighted
   claim every age in 1..2 * @period { @was_sighted(age) == (old self).was_sighted(age - 1) }
-  claim every age in 1..2 * @period {
-    @was_sighted_unaided(age) == (old self).was_sighted_unaided(age - 1)
-  }
 
-  @sightings.push(sighting)
-  if sighting is not :missed { @patience = 2 * @period } else if @patience > 0 { @patience -= 1 }
+  @sightings.push(is_sighted)
+  if is_sighted { @patience = 2 * @period } else if @patience > 0 { @patience -= 1 }
 }
 
 pub fn Sync.lock(self) -> Lock {
