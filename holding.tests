@@ -268,6 +268,13 @@ test "a phantom that passes its checksum alone comes out after a combined frame 
 }
 
 // At this capacity, the message's own bits pass for a marker at value 833.
+test "a copy isn't pushed out by a marker in its own bits" {
+  order = "Send 8 sacks"
+  sent = clean(order, capacity: 195)
+  stream = channel.keeping(sent, 64, 1356) + channel.keeping(sent, 2004, 3296)
+  expect deliveries(each(1..=3), stream, 195) == [(6592, made(order, 2, 1940))]
+}
+
 test "a copy that has lost its marker is combined, though its own bits make a phantom of it" {
   order = "Send 8 sacks"
   sent = clean(order, capacity: 195)
