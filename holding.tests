@@ -282,6 +282,29 @@ test "a copy that has lost its marker is combined, though its own bits make a ph
   expect deliveries(each(1..=3), stream, 195) == [(6592, made(order, 2, 2004))]
 }
 
+// At these capacities, many messages have a marker in their own bits.
+test "two faded copies give their message, whatever its bytes are" (seed: u32) {
+  var rng = random.new(seed)
+  (text, capacity) = (codec.hex(rng.bytes(rng.between(1, 15))), each(195, 449, 706))
+  sent = clean(text, capacity: capacity)
+  lost = (sent.size - 64) * 3 / 5
+  stream = faded(sent.size - lost, sent.size, sent) + faded(64, 64 + lost, sent)
+  expect deliveries(1, stream, capacity) == [(stream.size, made(text, 2, lost))]
+}
+
+test "no number of less clear markers inside a copy pushes it out" (seed: u32) {
+  var rng = random.new(seed), first = front(a)
+  for _ in 0..rng.between(1, 3) {
+    var stray = clean(a, [i8(1), -1][rng.below(2)])
+    for at in rng.sample(List.filled_by(64, i => i), rng.between(1, 12)) { stray[at] *= -1 }
+    start = [64, 624, rng.between(64, 624)][rng.below(3)]
+    first[start..start + 64].copy_from(stray[..64])
+  }
+
+  stream = first + zeros(each(0, 100, 624)) + back(a)
+  expect deliveries(each(1..=3), stream) == [(stream.size, made(a, 2, 324))]
+}
+
 // A deviation of 0.9 flips two bits in fifteen.
 test "noise that loses nearly every frame loses few that are sent twice" {
   (hold, fewest, most) = each((0, 0, 1), (1, 19, 20))
