@@ -19,7 +19,7 @@ None.
 8. Holding frames never costs me a message. Whatever comes out at hold 0 comes out at every hold, on
    the same push, with the same bytes, polarity and repair counts.
 9. A held frame goes into one message at most.
-10. A phantom never pushes out a held frame.
+10. A phantom or a stray never pushes out a held frame.
 11. A frame that's marked or due is never ignored, whatever it overlaps.
 12. No frame goes into a combined message that it doesn't fit.
 13. A due frame with a lightly damaged body needs no marker, at every hold and with no exception.
@@ -40,6 +40,10 @@ None.
 - A *phantom* is a frame that's due, whose own marker isn't recognized, and that overlaps another.
   Either a marker is recognized, in either polarity, in some later 64 values that lie wholly inside
   it, or a frame was sighted that ended before it by less than one frame's time.
+- A recognized marker's *clarity* is its number of right signs less its number of wrong ones, in its
+  recognized polarity. A frame is a *stray* if its marker lies wholly inside an earlier frame whose
+  own marker was recognized and is clearer. The earlier frame may be a stray too. A stray is still
+  sighted.
 - A *failed* frame is marked or due, can't be repaired alone, and has a body that isn't all zeros.
   It isn't reported. It's tried with every selection of the held frames, by adding up their
   confidences exactly. Each counts in its marker's polarity, or in either if that wasn't recognized.
@@ -53,8 +57,8 @@ None.
   frame, then the fewest frames, then the most recent ones, then the newest frame upright. After
   that it has the held frames upright, the most recent first.
 - Frames that gave a message are forgotten, and the others stay. If nothing passes, the failed frame
-  is held, unless it's a phantom, and pushes out the oldest if there's no room. A held frame can be
-  used by one that ends at most 16 frames' time after it did.
+  is held, unless it's a phantom or a stray, and pushes out the oldest if there's no room. A held
+  frame can be used by one that ends at most 16 frames' time after it did.
 - Every message says how many frames made it, and whether it's a *repeat*: the same bytes as one of
   the last four deliveries, repeats included, made at most 16 frames' time before. Repeats are still
   delivered. If exactly one frame's worth of zeros is inserted halfway through a body, each half may

@@ -27,6 +27,12 @@ pub spec fn has_marker(received: [i8]) -> Bool {
   received.size >= marker.size and marker.recognize(received[..marker.size]) is not none
 }
 
+// How clear its marker is, in the polarity in which that's recognized.
+pub spec fn marker_clarity(received: [i8]) -> marker.Clarity? {
+  if received.size < marker.size { return none }
+  marker.clarity(received[..marker.size], try marker.recognize(received[..marker.size]))
+}
+
 // Whether a marker is recognized in some 64 of these values other than the first 64.
 pub fn has_later_marker(received: [i8]) -> Bool {
   claim result == any start in 1..received.size { has_marker(received[start..]) }

@@ -282,6 +282,36 @@ test "a copy that has lost its marker is combined, though its own bits make a ph
   expect deliveries(each(1..=3), stream, 195) == [(6592, made(order, 2, 2004))]
 }
 
+test "a marker inside a copy only makes a stray if it's less clear" {
+  var stream = with_marker_at(200, front(a)) + back(a)
+  expect deliveries(1, stream).is_empty()
+  expect deliveries(each(2, 3), stream) == [(1376, made(a, 2, 324))]
+
+  stream[200] *= -1
+  expect deliveries(each(1..=3), stream) == [(1376, made(a, 2, 324))]
+}
+
+test "a copy is a stray, and isn't held, if its marker is wholly inside a clearer frame" {
+  var copies = front(a) + back(a)
+  copies[0] *= -1
+  hold = each(1..=3)
+  expect deliveries(hold, clean(b)[..688 - 63] + copies)
+    == [(688, made(b, corrected: 26)), (2001, made(a, 2, 324))]
+  expect deliveries(hold, clean(b)[..688 - 64] + copies) == [(688, made(b, corrected: 33))]
+}
+
+test "a stray is still tried alone and with the held frames" {
+  (before, sent, frame_count, filled) =
+    each((zeros(688), clean(a), 1, 0), (front(a), back(a), 2, 324))
+  stream = before + clean(b)[..100] + inverted(sent[..1]) + sent[1..]
+  expect deliveries(each(2, 3), stream) == [(1476, made(a, frame_count, filled, 1))]
+}
+
+test "and it's still sighted, so the next frame is due" {
+  stream = clean(b)[..100] + inverted(front(a)[..1]) + front(a)[1..] + unmarked(clean(a))
+  expect deliveries(each(0..=3), stream) == [(1476, made(a, 1, 64))]
+}
+
 // At these capacities, many messages have a marker in their own bits.
 test "two faded copies give their message, whatever its bytes are" (seed: u32) {
   var rng = random.new(seed)
@@ -293,16 +323,19 @@ test "two faded copies give their message, whatever its bytes are" (seed: u32) {
 }
 
 test "no number of less clear markers inside a copy pushes it out" (seed: u32) {
-  var rng = random.new(seed), first = front(a)
+  // The markers fall in the first copy's fade, so that they cost it no values.
+  var rng = random.new(seed)
+  (lost, other_lost) = each((64, 314), (314, 64))
+  var first = faded(lost, lost + 374, clean(a))
   for _ in 0..rng.between(1, 3) {
     var stray = clean(a, [i8(1), -1][rng.below(2)])
     for at in rng.sample(List.filled_by(64, i => i), rng.between(1, 12)) { stray[at] *= -1 }
-    start = [64, 624, rng.between(64, 624)][rng.below(3)]
+    start = lost + [0, 310, rng.below(310)][rng.below(3)]
     first[start..start + 64].copy_from(stray[..64])
   }
 
-  stream = first + zeros(each(0, 100, 624)) + back(a)
-  expect deliveries(each(1..=3), stream) == [(stream.size, made(a, 2, 324))]
+  stream = first + zeros(each(0, 100, 624)) + faded(other_lost, other_lost + 374, clean(a))
+  expect deliveries(each(1..=3), stream) == [(stream.size, made(a, 2, 374))]
 }
 
 // A deviation of 0.9 flips two bits in fifteen.

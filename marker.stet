@@ -1,7 +1,7 @@
 // The 64 bits that begin every frame, and how to recognize them through noise.
 
 import masks
-import ./confidence { Polarity, is_clean, wrong_count }
+import ./confidence { Polarity, agrees, is_clean, wrong_count }
 
 part proofs/marker
 
@@ -60,6 +60,26 @@ pub simd fn recognize(values: [i8]) -> Polarity? {
   }
 
   verdict(i32(2 * ayes - voters), i32(voters)) else verdict(weight, energy)
+}
+
+// A marker's number of right signs, less its number of wrong ones.
+pub type Clarity = i8 where -size <= it <= size
+
+pub fn clarity(values: [i8], polarity: Polarity) -> Clarity {
+  require values.size == size
+
+  claim result
+    == wrong_count(values, bits, polarity.opposite(), size)
+      - wrong_count(values, bits, polarity, size)
+
+  var lead = 0
+  for at, value in values {
+    invariant -at <= lead <= at
+
+    lead += Int(agrees(value, bits[at], polarity)) - Int(agrees(value, not bits[at], polarity))
+  }
+
+  i8(lead)
 }
 
 // For values with random signs, the variance of their sum is the sum of their squares.

@@ -42,6 +42,16 @@ test "wrong and missing bits may fall anywhere" (seed: u32, polarity: Polarity) 
   expect recognize(values) == polarity
 }
 
+test "clarity counts signs, however strong they are, and can be below zero" {
+  polarity = each(Polarity.all)
+  expect clarity(heard(polarity, _ => 1), polarity) == 64
+  expect clarity(heard(polarity, i => if i < 3 { -127 } else if i < 8 { 0 } else { 1 }), polarity)
+    == 53
+
+  faded = heard(polarity, i => if i < 26 { 100 } else { -1 })
+  expect recognize(faded) == polarity and clarity(faded, polarity) == -12
+}
+
 test "silence and a steady carrier aren't markers" {
   expect recognize(List.filled(size, each(i8(0), 127, -128))) is none
 }

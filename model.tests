@@ -18,11 +18,19 @@ type Model {
   hold: Size,
   stream: List<i8> = List.filled(period, i8(0)),
   sighted: Set<Int> = Set(),
+  marked: List<Heard> = [],
   held: List<Heard> = [],
   delivered: List<(List<u8>, Int)> = [],
 }
 
 fn Heard.marked(self) -> Polarity? { marker.recognize(@values[..64]) }
+
+fn Heard.clarity(self) -> Int? {
+  polarity = try @marked()
+  signs =
+    List.filled_by(64, at => sign(polarity) * @values[at] * if marker.bits[at] { 1 } else { -1 })
+  signs.count(it => it > 0) - signs.count(it => it < 0)
+}
 
 fn Heard.parts(self) -> List<Part> {
   Polarity.all
@@ -94,7 +102,10 @@ fn Model.combined(edit self, newest: Heard) -> Message? {
   )
 
   (message, parts) = best else {
-    if not @is_phantom(newest) { @held = copy (@held + [newest]).last_items(@hold) }
+    if not @is_phantom(newest) and not @is_stray(newest) {
+      @held = copy (@held + [newest]).last_items(@hold)
+    }
+
     return none
   }
 
@@ -110,12 +121,24 @@ fn Model.is_phantom(self, heard: Heard) -> Bool {
       or @sighted.any(ended => 0 < heard.ended - ended < period))
 }
 
+fn Model.is_stray(self, heard: Heard) -> Bool {
+  own = heard.clarity() else return false
+  start = heard.ended - period
+  @marked.any(earlier => {
+    earlier.ended < heard.ended
+      and start + 64 <= earlier.ended
+      and earlier.clarity() is some(other)
+      and other > own
+  })
+}
+
 fn Model.push(edit self, value: i8) -> Message? {
   @stream.push(value)
   now = @stream.size
   heard = Heard { values: @stream.last_items(period), ended: now }
   if heard.marked() is not none {
     @sighted.add(now)
+    @marked.push(heard)
   } else if not @sighted.has(now - period) and not @sighted.has(now - 2 * period) {
     return none
   }
@@ -130,16 +153,27 @@ fn Model.push(edit self, value: i8) -> Message? {
   Message { ..message, is_repeat }
 }
 
-// A few messages are sent over and over, with every kind of damage, and sometimes a gap, a pause
-// or a stray marker.
+// Sometimes makes a marker less clear, by a few values that are missing or wrong.
+fn blur(edit values: [i8], edit rng: random.Rng) {
+  for _ in 0..[0, 0, 1, 2, 8][rng.below(5)] {
+    edit value = values[rng.below(64)]
+    value = i8(rng.below(2)) * -value.sign()
+  }
+}
+
+// A few messages are sent over and over, with every kind of damage, and sometimes a gap, a pause,
+// a slip or a stray marker.
 fn bad_night(seed: u32) -> List<i8> {
   var rng = random.new(seed), stream = List<i8>(), text = 0
-  usually_kept = rng.between(15, 40)
+
+  // Four frames are seldom held together and all fit, so some nights have nothing but fades.
+  only_fades = rng.below(4) == 0
+  usually_kept = if only_fades { rng.between(15, 25) } else { rng.between(15, 40) }
   for _ in 0..24 {
     if rng.below(6) == 0 { text = rng.below(3) }
     level = [1, 40, 128][rng.below(3)] * [1, -1][rng.below(2)]
     kept = if rng.below(4) == 0 { 100 * rng.below(2) } else { usually_kept }
-    wrong = [0, 0, 0, 10, 25][rng.below(5)]
+    wrong = if only_fades { 0 } else { [0, 0, 0, 10, 25][rng.below(5)] }
     marker_sign = [1, 1, 1, 1, 0, 0, -1][rng.below(7)]
     for at, bit in frame.encode([u8(text)], capacity) {
       body_sign = if rng.below(100) >= kept { 0 } else if rng.below(100) < wrong { -1 } else { 1 }
@@ -147,11 +181,18 @@ fn bad_night(seed: u32) -> List<i8> {
       stream.push(i8(min(value, 127)))
     }
 
-    if rng.below(12) == 0 {
+    if only_fades { continue }
+
+    blur(edit stream[stream.size - period..][..64], edit rng)
+    if rng.below(6) == 0 {
       start = stream.size - [64, 65, 100, period - 1][rng.below(4)]
       stray = channel.clean(marker.bits, Polarity.all[rng.below(2)])
       stream[start..start + 64].copy_from(stray)
+      blur(edit stream[start..start + 64], edit rng)
     }
+
+    // The next frame begins early, with its marker just inside this one or just not.
+    if rng.below(16) == 0 { stream.truncate(stream.size - rng.between(63, 64)) }
 
     if rng.below(6) == 0 {
       stream.grow_by([1, period, 13 * period, 15 * period][rng.below(4)], 0)

@@ -97,6 +97,9 @@ pub spec fn Decoder.heard(self) -> [i8] { @recent.items() }
 // Whether a frame ended `age` values ago, as shown by its marker or its checksum.
 pub spec fn Decoder.was_sighted(self, age: Int) -> Bool { @sync.was_sighted(age) }
 
+// How clear that frame's marker was, if it was recognized.
+internal spec fn Decoder.clarity_at(self, age: Int) -> marker.Clarity? { @sync.clarity_at(age) }
+
 // How many failed frames it keeps.
 pub spec fn Decoder.hold(self) -> Int { @held.room() }
 
@@ -114,6 +117,13 @@ spec fn Decoder.takes_for_phantom(self, received: [i8]) -> Bool {
   (@was_sighted(period - 1) or @was_sighted(2 * period - 1))
     and not frame.has_marker(received)
     and (frame.has_later_marker(received) or any age in 0..period - 1 { @was_sighted(age) })
+}
+
+// Whether they'd be a stray, whose marker lies wholly inside an earlier frame with a clearer one.
+internal spec fn Decoder.takes_for_stray(self, received: [i8]) -> Bool {
+  frame.marker_clarity(received) is some(clarity) and any age in 0..frame.size(@capacity) - 64 {
+    @clarity_at(age) is some(earlier) and earlier > clarity
+  }
 }
 
 // Whether a frame can't be repaired alone, and has a body that isn't all zeros.
@@ -224,8 +234,12 @@ export fn Decoder.push(edit self, value: i8) -> Message? {
   claim @was_sighted(0) == (frame.has_marker(@heard()) or result is not none)
   claim every age in 1..2 * period { @was_sighted(age) == (old self).was_sighted(age - 1) }
 
-  // A phantom never pushes out a held frame. Only those that went into its message are forgotten.
-  claim if (old self).takes_for_phantom(@heard()) {
+  // So is the clarity of its marker.
+  claim @clarity_at(0) == frame.marker_clarity(@heard())
+  claim every age in 1..2 * period { @clarity_at(age) == (old self).clarity_at(age - 1) }
+
+  // A phantom or a stray never pushes out a held frame. Only those in its message are forgotten.
+  claim if (old self).takes_for_phantom(@heard()) or (old self).takes_for_stray(@heard()) {
     if result is some(message) and message.frame_count > 1 {
       combine.best_reading(@heard(), held, @capacity) is some(reading)
         and @still_holds(reading.selection.others(held))
@@ -243,8 +257,10 @@ export fn Decoder.push(edit self, value: i8) -> Message? {
       }
   }
 
-  // If its own marker is recognized, it's then held.
-  claim if frame.has_marker(@heard()) and @heard()[marker.size..].any(heard => heard != 0) {
+  // If its own marker is recognized, it's then held, unless it's a stray.
+  claim if frame.has_marker(@heard())
+      and not (old self).takes_for_stray(@heard())
+      and @heard()[marker.size..].any(heard => heard != 0) {
     result is not none or @still_holds(@held.adding(held, @heard()))
   }
 
@@ -268,14 +284,14 @@ export fn Decoder.push(edit self, value: i8) -> Message? {
   }
 
   // A failed frame gives its best reading, and just the frames in that are forgotten. If there's
-  // none, it's held, unless it's a phantom. Nothing else changes what's held, but time.
+  // none, it's held, unless it's a phantom or a stray. Nothing else changes what's held, but time.
   claim if not ((frame.has_marker(@heard()) or was_due) and is_beyond_repair(@heard(), @capacity)) {
     @still_holds(held)
   } else if combine.best_reading(@heard(), held, @capacity) is some(reading) {
     result is some(message)
       and message.is_from(reading)
       and @still_holds(reading.selection.others(held))
-  } else if (old self).takes_for_phantom(@heard()) {
+  } else if (old self).takes_for_phantom(@heard()) or (old self).takes_for_stray(@heard()) {
     result is none and @still_holds(held)
   } else {
     result is none and @still_holds(@held.adding(held, @heard()))
@@ -310,6 +326,7 @@ export fn Decoder.push(edit self, value: i8) -> Message? {
 
   // Every position is searched, even when locked, so nothing earlier can hide a frame.
   marked = marker.recognize(received[..marker.size])
+  clarity = marked.map(polarity => marker.clarity(received[..marker.size], polarity))
 
   var message: Message? = none
   if marked is not none or @sync.is_frame_due() {
@@ -317,7 +334,7 @@ export fn Decoder.push(edit self, value: i8) -> Message? {
     message = read_alone(received, @capacity, marked)
     if message is none and @held.room() > 0 and received[marker.size..].any(heard => heard != 0) {
       message = read_combined(edit @held, received, @capacity)
-      if message is none and not @is_phantom(marked) { @held.add(received) }
+      if message is none and not @is_phantom_or_stray(clarity) { @held.add(received) }
     }
   }
 
@@ -325,7 +342,7 @@ export fn Decoder.push(edit self, value: i8) -> Message? {
     found.is_repeat = remember(edit @delivered, found.bytes, @capacity)
   }
 
-  @sync.advance(marked is not none or message is not none)
+  @sync.advance(clarity else if message is none { sync.missed } else { sync.unmarked })
   @held.advance()
   @delivered.advance()
   message
@@ -341,10 +358,12 @@ export fn Decoder.lock(self) -> Lock {
   @sync.lock()
 }
 
-// Whether the frame that's just been heard, and that's due, overlaps another and has no marker of
-// its own. Two can't be on the air at once.
-fn Decoder.is_phantom(self, marked: Polarity?) -> Bool {
-  marked is none and (@sync.would_overlap() or frame.has_later_marker(@recent.items()))
+// Whether the frame that's just been heard, and that's marked or due, overlaps another that's
+// likelier to be real. Two can't be on the air at once. This takes its marker's clarity, if it has
+// one.
+fn Decoder.is_phantom_or_stray(self, clarity: marker.Clarity?) -> Bool {
+  if clarity is some(own) { return @sync.is_inside_clearer(own) }
+  @sync.would_overlap() or frame.has_later_marker(@recent.items())
 }
 
 // Returns the message that a frame beyond repair makes with held ones, and forgets those.
