@@ -1,6 +1,7 @@
 // Rules that span many calls. Each function here makes the real calls, and is proved for all
 // inputs.
 
+import ./combine
 import ./confidence { Strength, is_clean, is_lightly_damaged, wrong_count }
 import ./frame
 import ./marker
@@ -245,6 +246,15 @@ fn hears_an_overlap(edit decoder: Decoder, value: i8) -> Int {
   }
 
   message = decoder.push(value) else return 0
+
+  // The frames that a reading leaves out aren't about to expire either.
+  prove if message.frame_count > 1
+      and combine.best_reading(next, held, decoder.capacity) is some(reading) {
+    spec others = reading.selection.others(held)
+    others.size == held.size - (message.frame_count - 1)
+      and if others.size > 0 { others[0].age < 16 * period }
+  }
+
   message.frame_count - 1
 }
 

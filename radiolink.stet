@@ -358,9 +358,8 @@ export fn Decoder.lock(self) -> Lock {
   @sync.lock()
 }
 
-// Whether the frame that's just been heard, and that's marked or due, overlaps another that's
-// likelier to be real. Two can't be on the air at once. This takes its marker's clarity, if it has
-// one.
+// Whether the frame that's just been heard overlaps another that's likelier to be real. Two can't
+// be on the air at once. It has a marker of this clarity, or else it's due.
 fn Decoder.is_phantom_or_stray(self, clarity: marker.Clarity?) -> Bool {
   if clarity is some(own) { return @sync.is_inside_clearer(own) }
   @sync.would_overlap() or frame.has_later_marker(@recent.items())
