@@ -188,11 +188,14 @@ pub fn outlasts_a_pause(edit decoder: Decoder, pause: [i8], following: [i8]) -> 
   proved require pause.size <= period - 64
   proved require following.size == period and frame.has_marker(following)
 
-  // No stray marker comes between the two frames' own, and no held frame is about to expire.
+  // Any marker between the two frames' own is wholly inside the first, and less clear than its own.
   proved require every start in 1..period + pause.size {
-    not frame.has_marker(stream[start..start + period])
+    if frame.marker_clarity(stream[start..start + period]) is some(stray) {
+      start <= period - 64 and decoder.clarity_at(0) is some(own) and own > stray
+    }
   }
 
+  // No held frame is about to expire.
   proved require every entry in held { entry.age <= 14 * period }
 
   claim decoder.held_frames().size == held.size - result
@@ -202,7 +205,10 @@ pub fn outlasts_a_pause(edit decoder: Decoder, pause: [i8], following: [i8]) -> 
 
   var used = 0
   for at, value in pause + following[..following.size - 1] {
-    invariant if at < period { decoder.was_sighted(at) }
+    invariant if at < period {
+      decoder.was_sighted(at) and decoder.clarity_at(at) == (old decoder).clarity_at(0)
+    }
+
     invariant 0 <= used and decoder.held_frames().size == held.size - used
     invariant every entry in decoder.held_frames() { entry.age <= 14 * period + at }
     invariant if used == 0 {
@@ -219,21 +225,25 @@ pub fn outlasts_a_pause(edit decoder: Decoder, pause: [i8], following: [i8]) -> 
   used
 }
 
-// A push that ends a stretch with no marker, which overlaps a frame, only ages the held frames, but
-// for those that go into a message. This returns how many do.
+// A push that ends a stray, or a stretch with no marker that overlaps a frame, only ages the held
+// frames, but for those that go into a message. This returns how many do.
 fn hears_an_overlap(edit decoder: Decoder, value: i8) -> Int {
   spec period = frame.size(old decoder.capacity)
   spec held = (old decoder).held_frames()
   spec next = (old decoder).heard()[1..] + [value]
 
-  proved require not frame.has_marker(next)
-  proved require frame.has_later_marker(next)
-    or any age in 0..period - 1 { decoder.was_sighted(age) }
+  proved require if frame.has_marker(next) {
+    decoder.takes_for_stray(next)
+  } else {
+    frame.has_later_marker(next) or any age in 0..period - 1 { decoder.was_sighted(age) }
+  }
+
   proved require every entry in held { entry.age < 16 * period }
 
   claim decoder.capacity == old decoder.capacity and decoder.heard() == next
   claim every age in 1..period {
     decoder.was_sighted(age) == (old decoder).was_sighted(age - 1)
+      and decoder.clarity_at(age) == (old decoder).clarity_at(age - 1)
   }
 
   claim 0 <= result and decoder.held_frames().size == held.size - result

@@ -29,6 +29,22 @@ test "so does a pause of static between two copies" {
   expect decoder.push(second[239])?.frame_count == 2
 }
 
+test "so does a copy with a less clear marker inside it" {
+  received = channel.clean(radiolink.encode("yak", 4))
+  var first = channel.keeping(received, 64, 140), decoder = Decoder.with_hold(4, 1)
+  first[176..].copy_from(received[..64].map(value => value.sign()))
+  first[176] = 0
+  second = channel.keeping(received, 164, 240)
+  stream = first + second
+  for start in 1..240 {
+    expect (marker.recognize(stream[start..start + 64]) is not none) == (start == 176)
+  }
+
+  for value in first { _ = decoder.push(value) }
+  expect outlasts_a_pause(edit decoder, [], second) == 0
+  expect decoder.push(second[239])?.frame_count == 2
+}
+
 test "so do frames with as much damage as is proved" (seed: u32, polarity: Polarity) {
   (corrected, filled) = each((0, 9), (1, 0), (2, 5), (4, 1))
   var rng = random.new(seed), received = channel.clean(radiolink.encode("yak", 4), polarity)
