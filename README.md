@@ -81,17 +81,18 @@ On a bad night, send each frame two to four times, and make the decoder with
 `radiolink_Decoder_with_hold(capacity, hold)`. The hold, from 0 to 3, is how many failed frames it
 keeps, each for 16 frames' time. `radiolink_Decoder_new` means hold 0. When another frame fails,
 it's tried with every selection of the held ones, by adding up their confidences. At a capacity of
-160, with noise that flips two bits in 15, about 1 of 300 messages sent twice arrives at hold 0, and
+160, with noise that flips two bits in 15, about 3 of 300 messages sent twice arrive at hold 0, and
 about 298 at hold 1. NOTES.md has the exact rules.
+
+A sum has to pass its checksum, and every frame in it has to *fit* the message: in any four bytes in
+a row, the values with the wrong sign may carry at most 3/8 of the confidence. That keeps a strong
+frame from outvoting a different one, or hiss. It also turns away some real copies in the worst
+noise. With three copies at hold 3, and one bit in five flipped, about 275 of 300 messages arrive,
+where the checksum alone would let through 10 to 15 more.
 
 A message's `frame_count` says how many frames made it, and its polarity and repair counts are those
 of the newest alone. At every hold, `is_repeat` says whether one of the last four deliveries had the
 same bytes, at most 16 frames' time before. Repeats are still delivered.
-
-**Frames have no serial number,** so those of two similar messages may combine and give either one,
-late or again, with counts from the other's frame. "Send 5 sacks" may come out when "Send 8 sacks"
-has just failed. In the noise above, that happened to about 1 pair in 70 that differed in one byte,
-and to none of 3,000 that differed in eight.
 
 | Hold | 0 | 1 | 2 | 3 |
 |-|-|-|-|-|
@@ -105,19 +106,60 @@ and to none of 3,000 that differed in eight.
 | That at 65,535 | 500 | 190 | 65 | 22 |
 
 The jammer is the one that's described below, and the speeds are worked out from the most decodings.
-At holds 1 to 3 they're on the low side, since most of the frames that it makes due are phantoms. At
-the largest capacity and hold, one push can take about a second.
+At holds 1 to 3 they're on the low side, since the frames that it leaves held have markers, and are
+only tried in one polarity. At the largest capacity and hold, one push can take about a second.
 
-## Pauses between copies
+### What can still go wrong
+**Similar messages can mix,** since frames have no serial number, and a frame may fit a message
+that's nearly its own. Either one may then come out, late or again, with counts from the other's
+frame, and it uses up the other's copy. "Send 10 sacks" may come out when "Send 67 sacks" has just
+failed. In noise that flips two bits in 15, that happened to about 1 pair in 150 that differed in
+one byte, and to none of 30,000 that differed in eight. With the first half of one such order and a
+weaker second half of another, at a capacity of 32, it happened to about 1 pair in 20.
+
+**Messages that hold their own CRC-32 can mix into one that nobody sent.** That takes a record
+that's followed by its CRC-32, low byte first, and two messages that differ in the record and
+somewhere else too. "Ward 1: send 5 sacks" and "Ward 2: send 8 sacks" can give "Ward 1: send 8
+sacks", and the record's CRC-32 is then right too. The odds in the table above don't hold for such
+messages. These were measured by hand, for orders like those, at a capacity of 160 and hold 1:
+
+| Copies of each | Bits flipped | Pairs | Messages that nobody sent | That's 1 pair in |
+|-|-|-|-|-|
+| 1 | 13% | 1,500,000 | 93 | 16,000 |
+| 2 | 11% | 600,000 | 22 | 27,000 |
+| 3 | 13% | 350,000 | 17 | 21,000 |
+
+**A frame that's nearly all zeros can fit by chance.** Its few values may be enough for a held copy
+that only just failed, whose message then comes out late or again.
+
+**Some real copies aren't held.** The decoder can't tell them from the phantoms and strays that are
+described below. Such a copy is still tried, alone and with the held frames, but it's no help to a
+later one. It may be:
+- a copy that has lost its marker, and overlaps a frame that was sighted or has a marker in its bits
+- a copy whose marker lies wholly inside a frame with a clearer one, as it can if a slip has taken
+  64 bits or more from the frame before
+
+**A false marker can still push out a copy,** if its frame isn't a stray. That's so if it's at least
+as clear as the marker of the frame that it's in, if that marker was lost, or if it isn't wholly
+inside a frame.
+
+## Pauses and false markers
 Two frames are due after any that's sighted, so a pause can be taken for the start of a frame. If a
-frame that's due has no marker of its own, and overlaps another, it's a *phantom*. At holds 1 to 3,
-that's neither combined nor held, so it can't push out a copy. It only gives a message if hold 0
-would, which takes passing its checksum alone.
+frame that's due has no marker of its own, and overlaps another, it's a *phantom*.
 
-**A pause is safe if it's at least 64 bits shorter than a frame,** whatever the radio gives for it.
-A longer one may leave frames that aren't phantoms. They fail and are held, unless their bodies are
-all zeros, and each needs a place in the hold. This is the hold that two copies need, if a frame has
-F bits:
+A marker's *clarity* is its number of right signs less its number of wrong ones. A frame is a
+*stray* if its marker lies wholly inside an earlier frame, whose own marker was recognized and is
+clearer. Noise looks like a marker about once in a million bits, which matters at the largest
+capacities. A message's own bits can too, with no noise at all. About 1 short message in 800 has
+such a marker at a capacity of 160, but 1 in 6 at a few capacities, such as 195 and 706.
+
+A phantom or a stray is tried like any other frame, alone and then with the held ones. But it's
+never held, so it can't push out a copy.
+
+**A pause is safe if it's at least 64 bits shorter than a frame,** whatever the radio gives for it,
+short of a marker. A longer one may leave frames that aren't phantoms. They fail and are held,
+unless their bodies are all zeros, and each needs a place in the hold. This is the hold that two
+copies need, if a frame has F bits:
 
 | Pause, in bits | That at a capacity of 32 | If it's zeros | If it's static |
 |-|-|-|-|
@@ -129,12 +171,9 @@ F bits:
 
 After a longer pause, the first copy has been forgotten.
 
-A copy that follows a pause needs its marker, unless the pause is exactly one frame long. So in the
-noise above, with 100 zeros after each copy, about 290 of the 300 messages arrive at hold 1.
-
-Noise looks like a marker about once in a million bits, which matters at the largest capacities.
-Such a stray marker begins a frame that's held like any other, even in a safe pause. That frame can
-also make a phantom of a real copy that it overlaps, if the copy has lost its own marker.
+A copy that follows a pause needs its marker, unless the pause is exactly one frame long. So in noise
+that flips two bits in 15, with 100 zeros after each copy, about 293 of the 300 messages arrive at
+hold 1.
 
 ## On the air
 A frame has 16 × capacity + 176 bits, however short its message is.
@@ -187,9 +226,9 @@ body that isn't all zeros.
   rule, which weighs each bit.
 - After a frame is sighted, one damaged frame doesn't end synchronization if the following marker is
   legible and arrives where expected.
-- A frame that's due needs no marker if its body is lightly damaged, unless it's a phantom that
-  wouldn't be due at hold 0. If the body passes its checksum in the wrong polarity too, that reading
-  may come out instead, but only if it needs no more corrections or a recognized marker backs it.
+- A frame that's due needs no marker if its body is lightly damaged. If the body passes its checksum
+  in the wrong polarity too, that reading may come out instead, but only if it needs no more
+  corrections or a recognized marker backs it.
 
 **What comes out**
 - A message is only delivered if its repaired packet passes its checksum, alone or combined. A
@@ -204,24 +243,25 @@ body that isn't all zeros.
 **Holding and combining**
 - Whatever comes out at hold 0 comes out at every hold, on the same push, with the same bytes,
   polarity and repair counts.
-- A failed frame, other than a phantom, is tried with every selection of the held frames, in each
-  polarity that their markers allow, and the confidences are added exactly. If any selection passes,
-  the best is delivered: the one with the fewest corrections, then the fewest frames, then the most
-  recent ones, and then the newest upright. It may be an older, similar message, as described above.
+- A frame that's marked or due is never ignored, whatever it overlaps. It's tried alone. If it has
+  failed, it's tried with every selection of the held frames, in each polarity that their markers
+  allow, and the confidences are added exactly.
+- If any selection passes its checksum, and all of its frames fit, the best such is delivered: the
+  one with the fewest corrections, then the fewest frames, then the most recent ones, and then the
+  newest upright. It may be a similar message, as described above.
+- No frame goes into a combined message that it doesn't fit, as `fits` in frame.stet measures that.
+  A frame with no wrong sign in its body always fits. The rest of that measure is only tested.
+- A failed frame that gives no message is held, if there's a hold, unless it's a phantom or a stray.
+  A phantom or a stray never pushes out a held frame.
 - A held frame goes into one message at most. Until then it stays for 16 frames' time and no longer,
   unless a newer failed frame needs the room.
-- A phantom never pushes out a held frame, and never goes into a combined message. It gives a
-  message just when hold 0 does.
-- A frame whose own marker is recognized is never ignored, whatever it overlaps. At holds 1 to 3, it
-  gives a message or is held, unless its body is all zeros.
 - From a sighted frame until the next one ends, a pause that's at least 64 bits shorter than a frame
-  pushes out no held frame. That needs the next frame's marker to be recognized, no stray marker in
-  the first frame or the pause, and nothing to have been held already for over 14 frames' time.
+  pushes out no held frame, though one may go into a message. That needs the next frame's marker to
+  be recognized, and nothing to have been held already for over 14 frames' time. Any marker between
+  the two frames' own has to be wholly inside the first, and less clear than that one's own.
 
-These rules don't promise that two damaged copies give their message. **Nothing rules out a stray
-marker, and a message's own bits can make one, with no noise at all.** It can push out a copy, or
-make a phantom of a copy that has lost its marker. About 1 short message in 800 has one at a
-capacity of 160, but 1 in 6 at a few capacities, such as 195 and 706. REVIEWS.md has examples.
+These rules don't promise that two damaged copies give their message, or that a combined message was
+really sent. "What can still go wrong" has the cases.
 
 **Limits and crashes**
 - Every capacity from 1 to 65,535 is accepted, with any message that fits and any hold from 0 to 3,
@@ -235,6 +275,8 @@ capacity of 160, but 1 in 6 at a few capacities, such as 195 and 706. REVIEWS.md
   for a marker. The vectorized Viterbi decoder and marker search are compared with plain versions.
 - Which messages are marked as repeats, and how much damage combining repairs. model.tests compares
   the whole decoder with a plain one at every hold.
+- That `fits` weighs any four bytes in a row, and allows just 3/8. frame.tests tries its edges, and
+  model.tests has a plain version. holding.tests draws hiss and unlike messages that mustn't fit.
 - The holds that longer pauses need, which holding.tests tries at each end of the table's rows.
 - That the bits on the air are the format above. format.tests compares them with a plain encoder,
   and with frames that were recorded at capacities from 1 to 65,535.

@@ -368,6 +368,12 @@ test "similar messages may combine, and give the older one again with the newer 
     == [(688, made(older)), (2064, Message { ..made(older, 2, 324, 23), is_repeat: true })]
 }
 
+test "a frame that's nearly all zeros may fit by chance, and give an old message again" {
+  stream = faded(368, 688, clean(a)) + clean(a) + channel.keeping(clean(b), 400, 408)
+  expect deliveries(1, stream)
+    == [(1376, made(a)), (2064, Message { ..made(a, 2, 616), is_repeat: true })]
+}
+
 test "each kind of pause needs the hold that README.md gives" {
   (size, for_zeros, for_static) = each(
     (1, 1, 1),
