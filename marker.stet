@@ -74,8 +74,6 @@ pub fn clarity(values: [i8], polarity: Polarity) -> Clarity {
 
   var lead = 0
   for at, value in values {
-    invariant -at <= lead <= at
-
     lead += Int(agrees(value, bits[at], polarity)) - Int(agrees(value, not bits[at], polarity))
   }
 

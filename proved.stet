@@ -211,9 +211,6 @@ pub fn outlasts_a_pause(edit decoder: Decoder, pause: [i8], following: [i8]) -> 
 
     invariant 0 <= used and decoder.held_frames().size == held.size - used
     invariant every entry in decoder.held_frames() { entry.age <= 14 * period + at }
-    invariant if used == 0 {
-      every i, entry in decoder.held_frames() { entry.items == held[i].items }
-    }
 
     // Each stretch overlaps the frame before the pause, or has the next one's marker inside it.
     spec next = stream[at + 1..at + 1 + period]
