@@ -28,7 +28,7 @@ None.
 - A message comes out with the push that completes its frame. If a slip has shortened the last frame
   of a transmission, that takes a few more pushes, and zeros will do. The relay takes the end of its
   input for silence.
-- A frame is *sighted* if its marker is recognized or its checksum passes, alone or combined. Two
+- A frame is *sighted* if its marker is recognized or it gives a message, alone or combined. Two
   frames in a row that aren't sighted end synchronization. The lock changes as a frame ends, and not
   at its marker.
 - A frame is *due* if one was sighted exactly one or two frames before it. One that's neither marked

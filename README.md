@@ -141,7 +141,8 @@ later one. It may be:
 
 **A false marker can still push out a copy,** if its frame isn't a stray. That's so if it's at least
 as clear as the marker of the frame that it's in, if that marker was lost, or if it isn't wholly
-inside a frame.
+inside a frame. Even a stray makes two more frames due. In a long pause of static those are held,
+so a copy with a stray in it can need more places than the table below gives, or than hold 3 has.
 
 ## Pauses and false markers
 Two frames are due after any that's sighted, so a pause can be taken for the start of a frame. If a
@@ -171,9 +172,9 @@ copies need, if a frame has F bits:
 
 After a longer pause, the first copy has been forgotten.
 
-A copy that follows a pause needs its marker, unless the pause is exactly one frame long. So in noise
-that flips two bits in 15, with 100 zeros after each copy, about 293 of the 300 messages arrive at
-hold 1.
+A copy that follows a pause needs its marker, unless the pause is exactly one frame long. So in
+noise that flips two bits in 15, with 100 zeros after each copy, about 293 of the 300 messages
+arrive at hold 1.
 
 ## On the air
 A frame has 16 × capacity + 176 bits, however short its message is.

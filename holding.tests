@@ -400,3 +400,9 @@ test "static in a gap fails as two frames, since they're due, and can push out a
   expect deliveries(2, stream).is_empty()
   expect deliveries(3, stream) == [(7 * 688, made(a, 2, 324))]
 }
+
+test "so can the two that are due after a stray" {
+  first = front(a)[..400] + zeros(1) + clean(a)[1..64] + zeros(224)
+  expect deliveries(1, first + zeros(2800) + back(a)) == [(4176, made(a, 2, 324))]
+  expect deliveries(3, first + hiss(2800) + back(a)).is_empty()
+}
