@@ -4,12 +4,13 @@
 None.
 
 ## Rules that must always hold
-1. A clean transmission comes back byte for byte, whether it's inverted or not. Senders are trusted,
-   though: a crafted message may hide another, which is then delivered too. The same bits could be a
-   frame that came after a slip, and rule 4 wins.
+1. A clean transmission comes back byte for byte, whether it's inverted or not, and whatever slip,
+   inversion or false marker came before it. Senders are trusted, though: a crafted message may hide
+   another, which is then delivered too, since the same bits could be a clean frame after a slip.
 2. Nothing is delivered unless it passes its checksum, alone or combined.
 3. One damaged marker doesn't end synchronization if the following marker arrives where expected.
-4. A slip, an inversion or a false marker never costs me a clean frame that comes after it.
+4. A frame that's marked or due is never ignored, whatever it overlaps. So a due frame with a
+   lightly damaged body needs no marker, at every hold and with no exception.
 5. The repair counts are the numbers of bits that really were wrong or missing. For a combined
    message they're those of the newest frame alone, compared with the delivered message's frame,
    even if the newest was really a similar message's.
@@ -20,9 +21,7 @@ None.
    the same push, with the same bytes, polarity and repair counts.
 9. A held frame goes into one message at most.
 10. A phantom or a stray never pushes out a held frame.
-11. A frame that's marked or due is never ignored, whatever it overlaps.
-12. No frame goes into a combined message that it doesn't fit.
-13. A due frame with a lightly damaged body needs no marker, at every hold and with no exception.
+11. No frame goes into a combined message that it doesn't fit.
 
 ## Other rules
 - A message comes out with the push that completes its frame. If a slip has shortened the last frame
