@@ -1,29 +1,11 @@
-import ./channel
+import ./channel { Link, keeping, unmarked }
 
-const capacity = 12
-
-fn clean(text: Str, polarity: Polarity = :upright) -> List<i8> {
-  channel.clean(frame.encode(text, capacity), polarity)
-}
-
-// Each of these keeps its marker and a little under half of its body, which is too little.
-fn front(text: Str, polarity: Polarity = :upright) -> List<i8> {
-  channel.keeping(clean(text, polarity), 64, 210)
-}
-
-fn back(text: Str, polarity: Polarity = :upright) -> List<i8> {
-  channel.keeping(clean(text, polarity), 222, 368)
-}
-
-fn unmarked(take values: List<i8>) -> List<i8> {
-  values[..marker.size].fill(0)
-  values
-}
+const link = Link { capacity: 12 }
 
 fn entries(frames: [List<i8>]) -> List<Entry<i8>> { frames.map(items => Entry { items, age: 0 }) }
 
 fn best(newest: [i8], held: [List<i8>]) -> Reading? {
-  best_reading(newest, entries(held), capacity)
+  best_reading(newest, entries(held), link.capacity)
 }
 
 test "confidences are added exactly, from the weakest to the strongest" {
@@ -34,8 +16,8 @@ test "confidences are added exactly, from the weakest to the strongest" {
 
 test "two halves make a message, in any polarities, with their markers or without" {
   (earlier, later) = (each(Polarity.all), each(Polarity.all))
-  first = each(front("a", earlier), unmarked(front("a", earlier)))
-  (second, filled) = each((back("a", later), 158), (unmarked(back("a", later)), 222))
+  first = each(link.front("a", earlier), unmarked(link.front("a", earlier)))
+  (second, filled) = each((link.back("a", later), 158), (unmarked(link.back("a", later)), 222))
   expect best(second, []) is none
   expect best(second, [first]) == Reading {
     selection: Selection { newest: later, held: [earlier, none, none] },
@@ -45,14 +27,14 @@ test "two halves make a message, in any polarities, with their markers or withou
 }
 
 test "a frame isn't tried against its marker" {
-  inverted_marker = clean("a", :inverted)[..64]
-  expect best(back("a"), [inverted_marker + front("a")[64..]]) is none
-  expect best(inverted_marker + back("a")[64..], [front("a")]) is none
+  inverted_marker = link.clean("a", :inverted)[..64]
+  expect best(link.back("a"), [inverted_marker + link.front("a")[64..]]) is none
+  expect best(inverted_marker + link.back("a")[64..], [link.front("a")]) is none
 }
 
 // It takes all three of these to make the message.
 fn third(number: Size) -> List<i8> {
-  channel.keeping(clean("a"), 64 + 57 * number, 64 + 57 * (number + 1))
+  keeping(link.clean("a"), 64 + 57 * number, 64 + 57 * (number + 1))
 }
 
 // Says which of the held frames the best reading takes.
@@ -62,7 +44,7 @@ fn taken(newest: [i8], held: [List<i8>]) -> List<Bool>? {
 
 test "the fewest corrections come before the fewest frames" {
   // It's unsure wherever the two messages differ, so it fits both.
-  rival = clean("b").map(value => value.sign() * 127)
+  rival = link.clean("b").map(value => value.sign() * 127)
   var newest = third(2)
   for at, value in rival {
     if newest[at].sign() != value.sign() { newest[at] = newest[at].sign() }
@@ -73,24 +55,26 @@ test "the fewest corrections come before the fewest frames" {
 }
 
 test "the fewest frames come before the most recent ones" {
-  expect taken(third(2), [clean("a"), third(0), third(1)]) == [true, false, false]
+  expect taken(third(2), [link.clean("a"), third(0), third(1)]) == [true, false, false]
 }
 
 test "then the most recent frames are taken" {
-  expect taken(front("a"), [back("a"), back("a"), back("a")]) == [false, false, true]
-  expect taken(front("a"), [back("a"), back("a"), front("a")]) == [false, true, false]
+  expect taken(link.front("a"), [link.back("a"), link.back("a"), link.back("a")])
+    == [false, false, true]
+  expect taken(link.front("a"), [link.back("a"), link.back("a"), link.front("a")])
+    == [false, true, false]
   expect taken(third(2), [third(0), third(0), third(1)]) == [false, true, true]
   expect taken(third(2), [third(0), third(1), third(1)]) == [true, false, true]
 }
 
 // Two values of a marker are too few to be recognized, and don't count toward a fit.
 test "then the newest frame is taken to be upright" {
-  var newest = channel.keeping(clean("a"), 0, 0)
+  var newest = keeping(link.clean("a"), 0, 0)
   newest[2..].fill(0)
   newest[0] *= -1
-  expect best(newest, [clean("a")])?.selection.newest == :upright
+  expect best(newest, [link.clean("a")])?.selection.newest == :upright
   newest[1] *= -1
-  expect best(newest, [clean("a")])?.selection.newest == :inverted
+  expect best(newest, [link.clean("a")])?.selection.newest == :inverted
 }
 
 test "and then the held frames are, the most recent first" {

@@ -3,8 +3,8 @@
 
 import codec
 import crc
-import ./channel
-import ./radiolink { Decoder, Message, Polarity, Repairs }
+import ./channel { Link, made }
+import ./radiolink { Polarity }
 
 // High bits go first.
 fn bits_of(bytes: [u8]) -> List<Bool> {
@@ -64,10 +64,8 @@ test "a recorded frame of capacity 160 is still what's sent, and is still unders
   expect radiolink.encode(recorded_text, 160) == bits
 
   polarity = each(Polarity.all)
-  repairs = Repairs { corrected: 0, filled: 0 }
-  var decoder = Decoder.new(160)
-  expect channel.clean(bits, polarity).filter_map(value => decoder.push(value))
-    == [Message { bytes: copy recorded_text.bytes, polarity, repairs }]
+  expect Link { capacity: 160 }.deliveries(0, channel.clean(bits, polarity))
+    == [(bits.size, made(recorded_text, polarity: polarity))]
 }
 
 // These reach the size's high byte, and more columns than the whitening's period.

@@ -51,8 +51,7 @@ test "noise is repaired up to a point, and never gives a wrong message" {
   (deviation, fewest, most) = each((0.63, 49, 50), (0.85, 5, 45), (1.3, 0, 0))
   var delivered = 0
   for _ in 0..50 {
-    var received = channel.clean(encode(text, capacity))
-    channel.add_noise(edit received, deviation, edit rng)
+    received = channel.noisy(channel.clean(encode(text, capacity)), deviation, edit rng)
     message = decode(received, capacity, :upright) else continue
     expect message == text.bytes
     delivered += 1

@@ -2,9 +2,9 @@
 
 import codec
 import crc
+import ./channel { Link }
 import ./confidence { Sum }
 import ./frame
-import ./radiolink { Decoder }
 
 test "two orders that hold their own CRC-32s don't give one that nobody sent" {
   bytes = codec.from_base64(two_orders) else panic("not base64")
@@ -15,8 +15,7 @@ test "two orders that hold their own CRC-32s don't give one that nobody sent" {
   expect frame.decode(sums, 160, :upright)
     == concat(["Ward 1: send 8 sacks", crc.crc32(0, "send 8 sacks").le_bytes()])
 
-  var decoder = Decoder.with_hold(160, each(1..=3))
-  expect (values + List.filled(2736, i8(0))).filter_map(value => decoder.push(value)).is_empty()
+  expect Link { capacity: 160 }.deliveries(each(1..=3), values).is_empty()
 }
 
 // "Ward 1: send 5 sacks" and "Ward 2: send 8 sacks" at a capacity of 160, each with its order's

@@ -2,52 +2,53 @@
 
 import codec
 import random
-import ./channel
-import ./radiolink { Repairs }
+import ./channel { Link, keeping, made, messages, push_all, static, unmarked, zeros }
+
+const link = Link { capacity: 4 }
 
 test "real frames meet the conditions of the proved rules" {
   polarity = each(Polarity.all)
-  received = channel.clean(radiolink.encode("yak", 4), polarity)
+  received = link.clean("yak", polarity)
   var decoder = Decoder.new(4)
   expect delivers_a_clean_frame(edit decoder, "yak", received, polarity)
-  expect outlasts_a_damaged_marker(edit decoder, List.filled(received.size, i8(0)), received)
+  expect outlasts_a_damaged_marker(edit decoder, zeros(received.size), received)
 
-  halves = channel.keeping(received, 64, 140) + channel.keeping(received, 164, 240)
+  halves = keeping(received, 64, 140) + keeping(received, 164, 240)
   expect holding_costs_nothing(4, each(0..=3), halves + received)
 }
 
 test "so does a pause of static between two copies" {
-  received = channel.clean(radiolink.encode("yak", 4))
-  (first, second) = (channel.keeping(received, 64, 140), channel.keeping(received, 164, 240))
+  received = link.clean("yak")
+  (first, second) = (keeping(received, 64, 140), keeping(received, 164, 240))
   var rng = random.new(7), decoder = Decoder.with_hold(4, 1)
-  pause = channel.static(each(0, 1, 176), edit rng)
+  pause = static(each(0, 1, 176), edit rng)
   stream = first + pause + second
   for start in 1..240 + pause.size { expect marker.recognize(stream[start..start + 64]) is none }
 
-  for value in first { _ = decoder.push(value) }
+  _ = push_all(edit decoder, first)
   expect outlasts_a_pause(edit decoder, pause, second) == 0
   expect decoder.push(second[239])?.frame_count == 2
 }
 
 test "so does a copy with a less clear marker inside it" {
-  received = channel.clean(radiolink.encode("yak", 4))
-  var first = channel.keeping(received, 64, 140), decoder = Decoder.with_hold(4, 1)
+  received = link.clean("yak")
+  var first = keeping(received, 64, 140), decoder = Decoder.with_hold(4, 1)
   first[176..].copy_from(received[..64].map(value => value.sign()))
   first[176] = 0
-  second = channel.keeping(received, 164, 240)
+  second = keeping(received, 164, 240)
   stream = first + second
   for start in 1..240 {
     expect (marker.recognize(stream[start..start + 64]) is not none) == (start == 176)
   }
 
-  for value in first { _ = decoder.push(value) }
+  _ = push_all(edit decoder, first)
   expect outlasts_a_pause(edit decoder, [], second) == 0
   expect decoder.push(second[239])?.frame_count == 2
 }
 
 test "so do frames with as much damage as is proved" (seed: u32, polarity: Polarity) {
   (corrected, filled) = each((0, 9), (1, 0), (2, 5), (4, 1))
-  var rng = random.new(seed), received = channel.clean(radiolink.encode("yak", 4), polarity)
+  var rng = random.new(seed), received = link.clean("yak", polarity)
 
   // Damage does the most harm when it's close together in the code, and so in a few columns.
   column_count = (received.size - marker.size) / 16
@@ -58,34 +59,27 @@ test "so do frames with as much damage as is proved" (seed: u32, polarity: Polar
   for at in places[corrected..] { received[at] = 0 }
 
   var decoder = Decoder.new(4)
-  expect repairs_a_damaged_frame(edit decoder, "yak", received, polarity, channel.strength)
-    == Message { bytes: copy "yak".bytes, polarity, repairs: Repairs { corrected, filled } }
-
-  received[..marker.size].fill(0)
-  expect repairs_an_unmarked_frame(edit decoder, "yak", received, polarity, channel.strength)
-    == Message {
-      bytes: copy "yak".bytes,
-      polarity,
-      repairs: Repairs { corrected, filled: filled + 64 },
-      is_repeat: true,
-    }
+  expect repairs_a_damaged_frame(edit decoder, "yak", received, polarity, link.level)
+    == made("yak", 1, filled, corrected, polarity)
+  expect repairs_an_unmarked_frame(edit decoder, "yak", unmarked(received), polarity, link.level)
+    == made("yak", 1, filled + 64, corrected, polarity, is_repeat: true)
 }
 
 test "a run of real frames hides no other, even if they're equal or empty" {
-  messages = ["yak", "yak", "", "", "salt"].map(text => copy text.bytes)
+  sent = ["yak", "yak", "", "", "salt"].map(text => copy text.bytes)
   polarities: List<Polarity> = [:upright, :upright, :inverted, :inverted, :upright]
-  frames = List.filled_by(5, i => channel.clean(radiolink.encode(messages[i], 4), polarities[i]))
+  frames = List.filled_by(5, i => link.clean(sent[i], polarities[i]))
 
   size = frame.size(4)
-  stream = List.filled(size, i8(0)) + frames.flat_map(values => copy values)
+  stream = zeros(size) + frames.join([])
   for start in 0..stream.size - size {
     if start % size == 0 { continue }
     expect Polarity.all.all(way => frame.decode(stream[start..start + size], 4, way) is none)
   }
 
   var decoder = Decoder.new(4)
-  delivered = receives_a_clean_run(edit decoder, messages, frames, polarities)
-  expect delivered.map(message => message.bytes) == messages
+  delivered = receives_a_clean_run(edit decoder, sent, frames, polarities)
+  expect delivered.map(message => message.bytes) == sent
 }
 
 // This shows that the condition is needed. Every stage of encoding is linear, so these messages
@@ -100,7 +94,7 @@ test "two crafted frames can hide a third, which is delivered between them" {
   expect bits[308..308 + frame.size(32)] == radiolink.encode(hidden, 32)
 
   var decoder = Decoder.new(32)
-  delivered = channel.clean(bits).filter_map(value => decoder.push(value))
+  delivered = messages(push_all(edit decoder, channel.clean(bits)))
   expect delivered.map(message => message.bytes) == [first, hidden, second]
 }
 
@@ -109,9 +103,9 @@ test "one crafted line of plain ASCII can hide a second message, if silence foll
   typed = "XXPxVMwgc`kHrOznnKSkgOgTgvvJw\{iY"
   hidden = codec.from_hex("fe9bc4abc1142e29a254d0471f3f220081ff3356d283076cfe3655881bd04c85")
     else panic("not hex")
-  stream = channel.clean(radiolink.encode(typed, 32)) + List.filled(300, i8(0))
+  stream = Link { capacity: 32 }.clean(typed) + zeros(300)
 
   var decoder = Decoder.new(32)
-  delivered = stream.filter_map(value => decoder.push(value))
+  delivered = messages(push_all(edit decoder, stream))
   expect delivered.map(message => message.bytes) == [copy typed.bytes, hidden]
 }

@@ -1,30 +1,11 @@
 import random
-import ./channel
+import ./channel {
+  Link, drowned, keeping, made, messages, push_all, static, texts, unmarked, zeros,
+}
 
 const capacity = 12
 const frame_bits = 368
-
-fn sent(text: Str, polarity: Polarity = :upright) -> List<i8> {
-  channel.clean(encode(text, capacity), polarity)
-}
-
-fn Decoder.push_all(edit self, values: [i8]) -> List<Message> {
-  var messages = List<Message>()
-  for value in values {
-    if @push(value) is some(message) { messages.push(message) }
-  }
-
-  messages
-}
-
-fn messages_in(stream: [i8]) -> List<Message> {
-  var decoder = Decoder.new(capacity)
-  decoder.push_all(stream)
-}
-
-fn texts_in(stream: [i8]) -> List<Text> {
-  messages_in(stream).map(message => message.bytes.utf8_lossy())
-}
+const link = Link { capacity }
 
 test "a capacity or a message that doesn't fit the format is refused" {
   bad = each(0, -1, 65_536, Int.min_value())
@@ -38,116 +19,117 @@ test "a capacity or a message that doesn't fit the format is refused" {
 type Short = List<u8> where it.size <= capacity
 type Few<Item> = List<Item> where it.size <= 6
 
-test "a clean transmission comes back byte for byte" (messages: Few<Short>, polarity: Polarity) {
-  stream = messages.flat_map(bytes => channel.clean(encode(bytes, capacity), polarity))
-  repairs = Repairs { corrected: 0, filled: 0 }
-  expect messages_in(stream) == List.filled_by(messages.size, i => {
-    is_repeat = messages[..i].last_items(4).has(messages[i])
-    Message { bytes: messages[i], polarity, repairs, is_repeat }
+test "a clean transmission comes back byte for byte" (sent: Few<Short>, polarity: Polarity) {
+  stream = sent.flat_map(bytes => link.clean(bytes, polarity))
+  expect messages(link.deliveries(0, stream)) == List.filled_by(sent.size, i => {
+    made(sent[i], polarity: polarity, is_repeat: sent[..i].last_items(4).has(sent[i]))
   })
 }
 
 // Each letter is a message, and a capital is one that should be called a repeat.
 test "a repeat is one of the last four deliveries, which may be a repeat too" {
   letters = each("aAA", "abcdA", "abcdea", "abBBBa", "abcdAefgA")
-  stream = letters.lower_ascii().bytes.flat_map(letter => channel.clean(encode([letter], capacity)))
-  expect messages_in(stream).map(message => message.is_repeat) == letters.bytes.map(c => c < 'a')
+  stream = letters.lower_ascii().bytes.flat_map(letter => link.clean([letter]))
+  expect messages(link.deliveries(0, stream)).map(message => message.is_repeat)
+    == letters.bytes.map(c => c < 'a')
 }
 
 test "a repeat has just the same bytes, whatever its polarity" {
-  stream = sent("") + sent("\0") + sent("a\0") + sent("a") + sent("", :inverted)
-  expect messages_in(stream).map(message => message.is_repeat) == [false, false, false, false, true]
+  stream = ["", "\0", "a\0", "a"].flat_map(text => link.clean(text)) + link.clean("", :inverted)
+  expect messages(link.deliveries(0, stream)).map(message => message.is_repeat)
+    == [false, false, false, false, true]
 }
 
 test "a delivery is remembered for 16 frames' time, and no longer" {
   (late, is_repeat) = each((0, true), (1, false))
-  stream = sent("a") + List.filled(15 * frame_bits + late, i8(0)) + sent("a")
-  expect messages_in(stream).map(message => message.is_repeat) == [false, is_repeat]
+  stream = link.clean("a") + zeros(15 * frame_bits + late) + link.clean("a")
+  expect messages(link.deliveries(0, stream)).map(message => message.is_repeat)
+    == [false, is_repeat]
 }
 
 test "the weakest and the strongest confidences both work" {
   (one, zero) = each((i8(1), i8(-1)), (127, -128), (-128, 127), (1, -128))
-  expect texts_in(encode("tea", capacity).map(bit => if bit { one } else { zero })) == ["tea"]
+  stream = encode("tea", capacity).map(bit => if bit { one } else { zero })
+  expect texts(link.deliveries(0, stream)) == ["tea"]
 }
 
 test "a message comes out with its frame's last bit" {
   var decoder = Decoder.new(capacity)
-  values = sent("now")
-  expect decoder.push_all(values[..frame_bits - 1]).is_empty()
+  values = link.clean("now")
+  expect push_all(edit decoder, values[..frame_bits - 1]).is_empty()
   expect decoder.push(values[frame_bits - 1]) is not none
 }
 
 test "the repair counts are the damage that was done" (seed: u32, polarity: Polarity) {
-  var rng = random.new(seed), values = sent("salt", polarity)
+  var rng = random.new(seed), values = link.clean("salt", polarity)
   places = rng.sample(List.filled_by(frame_bits, at => at), 9)
   corrected = rng.below(4)
   for at in places[..corrected] { values[at] /= -10 }
   for at in places[corrected..] { values[at] = 0 }
-  expect messages_in(values).map(message => message.repairs)
-    == [Repairs { corrected, filled: 9 - corrected }]
+  expect messages(link.deliveries(0, values))
+    == [made("salt", 1, 9 - corrected, corrected, polarity)]
 }
 
 test "bits that were sent before the decoder began count as filled" {
   missed = each(1, 20, 39)
-  expect messages_in(sent("late")[missed..]).map(message => message.repairs)
-    == [Repairs { corrected: 0, filled: missed }]
+  expect messages(link.deliveries(0, link.clean("late")[missed..]))
+    == [made("late", filled: missed)]
 }
 
 test "frames are found again after a slip" {
-  var rng = random.new(4), slipped = sent("lost")
+  var rng = random.new(4), slipped = link.clean("lost")
   slip = each(-100, -2, -1, 1, 2, 100, frame_bits)
   if slip < 0 { slipped.remove_range(200, 200 - slip) }
   if slip > 0 {
-    slipped = slipped[..200] + channel.static(slip, edit rng) + slipped[200..]
+    slipped = slipped[..200] + static(slip, edit rng) + slipped[200..]
   }
 
-  expect texts_in(sent("a") + slipped + sent("b") + sent("c")) == ["a", "b", "c"]
+  stream = link.clean("a") + slipped + link.clean("b") + link.clean("c")
+  expect texts(link.deliveries(0, stream)) == ["a", "b", "c"]
 }
 
 test "a frame that loses its last bits is repaired, and the next is found early" {
-  expect texts_in(sent("a")[..frame_bits - 5] + sent("b")) == ["a", "b"]
+  stream = link.clean("a")[..frame_bits - 5] + link.clean("b")
+  expect texts(link.deliveries(0, stream)) == ["a", "b"]
 }
 
 test "frames are found again after an inversion" {
   (at, expected) = each((0, "a,b,c"), (64, "a,b,c"), (216, "a,c"), (frame_bits, "a,b,c"))
-  turned = sent("b")[..at] + sent("b", :inverted)[at..]
-  stream = sent("a") + turned + sent("c", :inverted)
-  expect texts_in(stream).join(",") == expected
-  expect messages_in(stream).last()?.polarity == :inverted
+  turned = link.clean("b")[..at] + link.clean("b", :inverted)[at..]
+  stream = link.clean("a") + turned + link.clean("c", :inverted)
+  expect texts(link.deliveries(0, stream)).join(",") == expected
+  expect messages(link.deliveries(0, stream)).last()?.polarity == :inverted
 }
 
 test "a marker that was inverted without its body counts as corrected" {
-  [message] = messages_in(sent("a", :inverted)[..64] + sent("a")[64..]) else panic("one message")
-  expect message.polarity == :upright and message.repairs == Repairs { corrected: 64, filled: 0 }
+  stream = link.clean("a", :inverted)[..64] + link.clean("a")[64..]
+  expect messages(link.deliveries(0, stream)) == [made("a", corrected: 64)]
 }
 
 test "false markers don't hide a frame" {
-  false_markers = sent("")[..64] + sent("", :inverted)[..64]
-  expect texts_in(false_markers + sent("a") + false_markers + sent("b")) == ["a", "b"]
+  false_markers = link.clean("")[..64] + link.clean("", :inverted)[..64]
+  stream = false_markers + link.clean("a") + false_markers + link.clean("b")
+  expect texts(link.deliveries(0, stream)) == ["a", "b"]
 }
 
 test "a clean frame is delivered whatever came before it" (before: List<i8>, polarity: Polarity) {
-  expect texts_in(before + sent("a", polarity)) == ["a"]
+  expect texts(link.deliveries(0, before + link.clean("a", polarity))) == ["a"]
 }
 
 test "a decoder with another capacity delivers nothing" {
   var decoder = Decoder.new(each(capacity - 1, capacity + 1))
-  expect decoder.push_all(sent("a") + sent("b") + sent("c")).is_empty()
+  expect push_all(edit decoder, link.clean("a") + link.clean("b") + link.clean("c")).is_empty()
 }
 
-fn unmarked(text: Str, polarity: Polarity = :upright) -> List<i8> {
-  var values = sent(text, polarity)
-  values[..64].fill(channel.strength)
-  values
-}
-
-fn bodiless() -> List<i8> { sent("")[..64] + List.filled(frame_bits - 64, i8(0)) }
-fn blackout() -> List<i8> { List.filled(frame_bits, i8(0)) }
+fn bodiless() -> List<i8> { keeping(link.clean(""), 0, 0) }
+fn blackout() -> List<i8> { zeros(frame_bits) }
 
 test "a frame with a damaged marker is delivered when it's due, even if the signal has turned" {
   turned = each(Polarity.all)
-  expect texts_in(sent("a") + unmarked("b", turned) + sent("c", turned)) == ["a", "b", "c"]
-  expect texts_in(unmarked("b", turned) + sent("c")) == ["c"]
+  damaged = drowned(link.clean("b", turned))
+  stream = link.clean("a") + damaged + link.clean("c", turned)
+  expect texts(link.deliveries(0, stream)) == ["a", "b", "c"]
+  expect texts(link.deliveries(0, damaged + link.clean("c"))) == ["c"]
 }
 
 // An inverted code is almost another message's. These two frames, one of them inverted, differ in
@@ -163,43 +145,44 @@ test "an unmarked frame isn't taken for a look-alike of the other polarity" {
     values[at] = values[at].sign() * if bits[at] == look_alike[at] { 1 } else { 127 }
   }
 
-  values[..64].fill(0)
-
   var decoder = Decoder.new(1024)
-  expect decoder.push_all(channel.clean(encode("", 1024))).size == 1
-  [message] = decoder.push_all(values) else panic("one message")
-  expect message.polarity == polarity and message.repairs == Repairs { corrected: 0, filled: 64 }
-  expect message.bytes == bytes
+  expect push_all(edit decoder, channel.clean(encode("", 1024))).size == 1
+  expect messages(push_all(edit decoder, unmarked(values)))
+    == [made(bytes, 1, 64, polarity: polarity)]
 }
 
 test "a marker alone is enough to say when the next frame is due" {
-  expect texts_in(bodiless() + unmarked("a")) == ["a"]
+  expect texts(link.deliveries(0, bodiless() + drowned(link.clean("a")))) == ["a"]
 }
 
 test "frames that pass their checksums keep the lock without any markers" {
-  expect texts_in(sent("a") + unmarked("b") + unmarked("c") + unmarked("d")) == ["a", "b", "c", "d"]
+  stream = link.clean("a") + ["b", "c", "d"].flat_map(text => drowned(link.clean(text)))
+  expect texts(link.deliveries(0, stream)) == ["a", "b", "c", "d"]
 }
 
 test "one lost marker doesn't end synchronization, and two in a row do" {
   var decoder = Decoder.new(capacity)
   expect decoder.lock() == :searching
-  _ = decoder.push_all(sent("a"))
+  _ = push_all(edit decoder, link.clean("a"))
   for value in blackout() + bodiless() + blackout() + bodiless() + blackout() {
     expect decoder.push(value) is none and decoder.lock() != :searching
   }
 
   expect decoder.lock() == :coasting
-  expect decoder.push_all(blackout() + unmarked("b")).is_empty() and decoder.lock() == :searching
+  expect push_all(edit decoder, blackout() + drowned(link.clean("b"))).is_empty()
+    and decoder.lock() == :searching
 }
 
 test "a false marker doesn't move the frame that's due" {
   var faded = blackout()
-  faded[100..164].copy_from(sent("")[..64])
-  expect texts_in(sent("a") + faded + unmarked("b")) == ["a", "b"]
+  faded[100..164].copy_from(link.clean("")[..64])
+  stream = link.clean("a") + faded + drowned(link.clean("b"))
+  expect texts(link.deliveries(0, stream)) == ["a", "b"]
 }
 
 test "after a slip, the old alignment doesn't block the new one" {
-  expect texts_in(sent("a") + [0, 0, 0] + bodiless() + unmarked("b")) == ["a", "b"]
+  stream = link.clean("a") + zeros(3) + bodiless() + drowned(link.clean("b"))
+  expect texts(link.deliveries(0, stream)) == ["a", "b"]
 }
 
 type Fate = intact | no_marker | no_body | nothing
@@ -211,21 +194,20 @@ test "any run of fades, slips and inversions loses only what it has to" (slots: 
   for number, slot in slots {
     if slot.slip is some(size) {
       // These are too short to add up to a frame, which would restore an old alignment.
-      expect decoder.push_all(List.filled(1 + size % 50, i8(0))).is_empty()
+      expect push_all(edit decoder, zeros(1 + size % 50)).is_empty()
       missed = 2
     }
 
     values = match slot.fate {
-      :intact => sent("{number}", slot.polarity)
-      :no_marker => unmarked("{number}", slot.polarity)
+      :intact => link.clean("{number}", slot.polarity)
+      :no_marker => drowned(link.clean("{number}", slot.polarity))
       :no_body => bodiless()
       :nothing => blackout()
     }
 
     is_delivered = slot.fate is :intact or (slot.fate is :no_marker and missed < 2)
     missed = if is_delivered or slot.fate is :no_body { 0 } else { missed + 1 }
-    texts = decoder.push_all(values).map(message => message.bytes.utf8_lossy())
-    expect texts == if is_delivered { ["{number}"] } else { [] }
+    expect texts(push_all(edit decoder, values)) == if is_delivered { ["{number}"] } else { [] }
     expect (decoder.lock() == :locked) == (missed == 0)
   }
 }
