@@ -26,7 +26,7 @@ test "two halves make a message, in any polarities, with their markers or withou
   }
 }
 
-test "a frame isn't tried against its marker" {
+test "a frame isn't added in the opposite polarity to its marker's" {
   inverted_marker = link.clean("a", :inverted)[..64]
   expect best(link.back("a"), [inverted_marker + link.front("a")[64..]]) is none
   expect best(inverted_marker + link.back("a")[64..], [link.front("a")]) is none
@@ -42,7 +42,7 @@ fn taken(newest: [i8], held: [List<i8>]) -> List<Bool>? {
   best(newest, held).map(reading => reading.selection.held.map(part => part is not none))
 }
 
-test "the fewest corrections come before the fewest frames" {
+test "selections are ranked by the fewest corrections before the fewest frames" {
   // It's unsure wherever the two messages differ, so it fits both.
   rival = link.clean("b").map(value => value.sign() * 127)
   var newest = third(2)
@@ -54,11 +54,11 @@ test "the fewest corrections come before the fewest frames" {
   expect taken(newest, [third(0), third(1), rival]) == [true, true, false]
 }
 
-test "the fewest frames come before the most recent ones" {
+test "selections are ranked by the fewest frames before the most recent ones" {
   expect taken(third(2), [link.clean("a"), third(0), third(1)]) == [true, false, false]
 }
 
-test "then the most recent frames are taken" {
+test "of selections with as many corrections and frames, the most recent is taken" {
   expect taken(link.front("a"), [link.back("a"), link.back("a"), link.back("a")])
     == [false, false, true]
   expect taken(link.front("a"), [link.back("a"), link.back("a"), link.front("a")])
@@ -68,7 +68,7 @@ test "then the most recent frames are taken" {
 }
 
 // Two values of a marker are too few to be recognized, and don't count toward a fit.
-test "then the newest frame is taken to be upright" {
+test "of selections that tie with the same frames, the one with the newest upright is taken" {
   var newest = keeping(link.clean("a"), 0, 0)
   newest[2..].fill(0)
   newest[0] *= -1
@@ -77,7 +77,7 @@ test "then the newest frame is taken to be upright" {
   expect best(newest, [link.clean("a")])?.selection.newest == :inverted
 }
 
-test "and then the held frames are, the most recent first" {
+test "selections that tie on all else have the held frames upright, the most recent first" {
   pairs =
     selections.filter(it => it.newest is :upright and it.has(0) and it.has(1) and not it.has(2))
   expect pairs.map(it => (it.held[1] == :upright, it.held[0] == :upright))

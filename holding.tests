@@ -20,7 +20,7 @@ test "a bad hold is refused, but a bad capacity first" {
   expect Decoder.with_hold(each(0, 65_536), hold) fails :bad_capacity
 }
 
-test "two halves make a message, and are then forgotten" {
+test "two halves make a message if there's a hold, and the held one is then forgotten" {
   stream = link.front(a) + link.back(a) + link.back(a)
   expect link.deliveries(each(1, 3), stream) == [(1376, made(a, 2, 324))]
   expect link.deliveries(0, stream).is_empty()
@@ -55,14 +55,14 @@ test "four frames can make one message" {
   expect link.deliveries(2, stream).is_empty()
 }
 
-test "two frames outvote a third, however strong or weak they all are" {
+test "two copies outvote a third, however strong or weak they all are" {
   level = each(i8(127), 1)
   stream = with_wrong_thirds(Link { ..link, level }.clean(a)).join([])
   expect link.deliveries(2, stream) == [(2064, made(a, 3, corrected: 208))]
   expect link.deliveries(1, stream).is_empty()
 }
 
-test "those only just fit, so they give nothing if any one's wrong values are a little stronger" {
+test "three copies that only just fit give nothing if any one's wrong values are a little stronger" {
   var frames = with_wrong_thirds(link.clean(a))
   expect link.deliveries(each(2, 3), frames.join([])) == [(2064, made(a, 3, corrected: 208))]
 
@@ -92,7 +92,7 @@ test "a copy that only just failed doesn't come out again on hiss" {
   ]
 }
 
-test "nor does it take the place of a weaker message" {
+test "a copy that only just failed doesn't take the place of a weaker message" {
   call = "We need a doctor"
   stream =
     faded(link.clean(a), 80, 400) + link.clean(a) + weak(link.back(call)) + weak(link.front(call))
@@ -115,7 +115,9 @@ fn only_just_failed(text: Str, edit rng: random.Rng) -> List<i8> {
   values
 }
 
-test "whatever follows a copy that only just failed, only its own message comes out" (seed: u32) {
+test "a copy that only just failed doesn't combine with hiss, static or an unlike message" (
+  seed: u32,
+) {
   var rng = random.new(seed)
   (older, newer) = (codec.hex(rng.bytes(8)), codec.hex(rng.bytes(8)))
   failed = only_just_failed(older, edit rng)
@@ -137,7 +139,7 @@ test "a frame is held for 16 frames' time, and no longer" {
   expect link.deliveries(1, link.front(a) + zeros(10_321) + link.back(a)).is_empty()
 }
 
-test "so is a delivery, whatever the hold" {
+test "a delivery is remembered for 16 frames' time, whatever the hold" {
   hold = each(0, 1)
   expect link.deliveries(hold, link.clean(a) + zeros(10_320) + link.clean(a))
     == [(688, made(a)), (11_696, made(a, is_repeat: true))]
@@ -150,21 +152,21 @@ test "a marker with no body doesn't push out a held frame" {
     == [(2064, made(a, 2, 324))]
 }
 
-test "a combined frame is sighted, so the next is due" {
+test "a frame that gives a combined message is sighted, so the next is due" {
   stream =
     link.front(a) + zeros(688) + inverted(unmarked(link.back(a))) + zeros(64) + link.clean(b)[64..]
   expect link.deliveries(1, stream).map(((push, _)) => push) == [2064, 2752]
   expect link.deliveries(0, stream).is_empty()
 }
 
-test "a short pause doesn't push out a copy" {
+test "a short pause of zeros doesn't push out a copy" {
   (pause, push) = each((1, 1377), (100, 1476), (624, 2000))
   stream = link.front(a) + zeros(pause) + link.back(a)
   expect link.deliveries(each(1..=3), stream) == [(push, made(a, 2, 324))]
   expect link.deliveries(0, stream).is_empty()
 }
 
-test "nor does hiss, before a copy of the other polarity" {
+test "a short pause of hiss doesn't push out a copy, even if the next is inverted" {
   stream = link.front(a) + hiss(100) + inverted(link.back(a))
   expect link.deliveries(1, stream) == [(1476, made(a, 2, 324, polarity: :inverted))]
   expect link.deliveries(0, stream).is_empty()
@@ -208,7 +210,7 @@ test "a whole frame of hiss still pushes out a copy" {
 }
 
 // Rule 8 in NOTES.md. The stray marker is inside the unmarked frame, or inside the one before it.
-test "a phantom that hold 0 delivers comes out at every hold" {
+test "a phantom that's repaired alone is delivered, whichever frame has the false marker" {
   stream = with_marker_at(link.clean(b) + unmarked(link.clean(a)), each(888, 200))
   expect link.deliveries(0, stream).map(((push, message)) => (push, message.bytes.utf8_lossy()))
     == [(688, b), (1376, a)]
@@ -216,7 +218,7 @@ test "a phantom that hold 0 delivers comes out at every hold" {
 }
 
 // Here the phantom is only due thanks to a combined message, so hold 0 doesn't read it.
-test "so does any other that passes its checksum" {
+test "a phantom that's repaired alone is delivered, if a combined message made it due" {
   hold = each(1..=3)
   between = each(0..=2)
   before =
@@ -272,20 +274,21 @@ test "a copy is a stray, and isn't held, if its marker is wholly inside a cleare
     == [(688, made(b, corrected: 33))]
 }
 
-test "a stray is still tried alone and with the held frames" {
+test "a stray is tried alone and with the held frames" {
   (before, sent, frame_count, filled) =
     each((zeros(688), link.clean(a), 1, 0), (link.front(a), link.back(a), 2, 324))
   stream = before + link.clean(b)[..100] + flipped(sent, 0, 1)
   expect link.deliveries(each(2, 3), stream) == [(1476, made(a, frame_count, filled, 1))]
 }
 
-test "and it's still sighted, so the next frame is due" {
+test "a stray is sighted, so the next frame is due" {
   stream = link.clean(b)[..100] + flipped(link.front(a), 0, 1) + unmarked(link.clean(a))
   expect link.deliveries(each(0..=3), stream) == [(1476, made(a, 1, 64))]
 }
 
-// At these capacities, many messages have a marker in their own bits.
-test "two faded copies give their message, whatever its bytes are" (seed: u32) {
+test "two faded copies give their message, even at capacities where many have a marker in them" (
+  seed: u32,
+) {
   var rng = random.new(seed)
   text = codec.hex(rng.bytes(rng.between(1, 15)))
   wide = Link { ..link, capacity: each(195, 449, 706) }
@@ -369,7 +372,7 @@ test "static in a gap fails as two frames, since they're due, and can push out a
   expect link.deliveries(3, stream) == [(7 * 688, made(a, 2, 324))]
 }
 
-test "so can the two that are due after a stray" {
+test "static after a stray fails as two more frames, and can push out a copy even at hold 3" {
   first = link.front(a)[..400] + zeros(1) + link.clean(a)[1..64] + zeros(224)
   expect link.deliveries(1, first + zeros(2800) + link.back(a)) == [(4176, made(a, 2, 324))]
   expect link.deliveries(3, first + hiss(2800) + link.back(a)).is_empty()

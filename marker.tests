@@ -17,23 +17,23 @@ test "a clean marker is recognized, however uneven" (
   expect recognize(heard(polarity, i => strengths[i])) == polarity
 }
 
-test "12 bits may be wrong, even loudly, but not 13" {
+test "12 of a marker's bits may be wrong, even loudly, but not 13" {
   polarity = each(Polarity.all)
   expect recognize(heard(polarity, i => if i < 12 { -127 } else { 1 })) == polarity
   expect recognize(heard(polarity, i => if i < 13 { -50 } else { 50 })) is none
 }
 
-test "26 bits are enough when the rest have faded, but not 24" {
+test "26 of a marker's bits are enough when the rest have faded, but not 24" {
   faded = each(i8(0), -1)
   expect recognize(heard(:upright, i => if i < 26 { 100 } else { faded })) == :upright
   expect recognize(heard(:upright, i => if i < 24 { 100 } else { faded })) is none
 }
 
-test "25 bits are enough when the rest are zero" {
+test "25 of a marker's bits are enough when the rest are zero" {
   expect recognize(heard(:inverted, i => if i < 25 { 100 } else { 0 })) == :inverted
 }
 
-test "wrong and missing bits may fall anywhere" (seed: u32, polarity: Polarity) {
+test "a marker's wrong and missing bits may fall anywhere" (seed: u32, polarity: Polarity) {
   var rng = random.new(seed), values = heard(polarity, _ => 1)
   (wrong, missing) = each((12, 0), (6, 12), (0, 39))
   places = rng.sample(List.filled_by(size, at => at), wrong + missing)
@@ -56,7 +56,7 @@ test "silence and a steady carrier aren't markers" {
   expect recognize(List.filled(size, each(i8(0), 127, -128))) is none
 }
 
-test "a shifted marker isn't one" {
+test "a shifted marker isn't recognized" {
   padding = List.filled(size, each(i8(0), 100, -100))
   stream = padding + heard(:upright, _ => 100) + padding
   for at in 0..=2 * size {
@@ -70,7 +70,7 @@ test "noise is seldom taken for a marker" {
   for at in 0..noise.size - size { expect recognize(noise[at..at + size]) is none }
 }
 
-test "the bits are CCSDS's" {
+test "the marker's bits are CCSDS's" {
   for i in 0..size {
     expect bits[i] == ((0x0347_76c7_2728_95b0 >> (63 - i)) & 1 == 1)
   }

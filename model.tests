@@ -224,7 +224,7 @@ test "holding frames never costs a message" (seed: u32) {
   }
 }
 
-test "those nights have messages from every number of frames, and some are repeats" {
+test "the generated nights have messages from every number of frames, and some are repeats" {
   var seen = Set<(Int, Bool)>()
   for seed in 0..60 {
     var decoder = Decoder.with_hold(capacity, 3)

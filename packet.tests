@@ -1,4 +1,4 @@
-test "the layout, with a checksum from zlib" {
+test "a packet has its size, its message, zeros and the checksum that zlib gives" {
   expect pack("hi", 3) == [0, 2, 'h', 'i', 0, 0x9e, 0xd0, 0x75, 0xe0]
 }
 

@@ -6,7 +6,7 @@ import ./channel { Link, keeping, made, messages, push_all, static, unmarked, ze
 
 const link = Link { capacity: 4 }
 
-test "real frames meet the conditions of the proved rules" {
+test "real frames meet the conditions of the proofs about clean frames, markers and holding" {
   polarity = each(Polarity.all)
   received = link.clean("yak", polarity)
   var decoder = Decoder.new(4)
@@ -17,7 +17,7 @@ test "real frames meet the conditions of the proved rules" {
   expect holding_costs_nothing(4, each(0..=3), halves + received)
 }
 
-test "so does a pause of static between two copies" {
+test "static between two copies meets the conditions of the proof about pauses" {
   received = link.clean("yak")
   (first, second) = (keeping(received, 64, 140), keeping(received, 164, 240))
   var rng = random.new(7), decoder = Decoder.with_hold(4, 1)
@@ -30,7 +30,7 @@ test "so does a pause of static between two copies" {
   expect decoder.push(second[239])?.frame_count == 2
 }
 
-test "so does a copy with a less clear marker inside it" {
+test "a copy with a stray in it meets the conditions of the proof about pauses" {
   received = link.clean("yak")
   var first = keeping(received, 64, 140), decoder = Decoder.with_hold(4, 1)
   first[176..].copy_from(received[..64].map(value => value.sign()))
@@ -46,7 +46,10 @@ test "so does a copy with a less clear marker inside it" {
   expect decoder.push(second[239])?.frame_count == 2
 }
 
-test "so do frames with as much damage as is proved" (seed: u32, polarity: Polarity) {
+test "frames with the most light damage meet the conditions of the proofs about repairs" (
+  seed: u32,
+  polarity: Polarity,
+) {
   (corrected, filled) = each((0, 9), (1, 0), (2, 5), (4, 1))
   var rng = random.new(seed), received = link.clean("yak", polarity)
 

@@ -7,7 +7,7 @@ const capacity = 12
 const frame_bits = 368
 const link = Link { capacity }
 
-test "a capacity or a message that doesn't fit the format is refused" {
+test "a bad capacity, or a message that's too long, is refused" {
   bad = each(0, -1, 65_536, Int.min_value())
   expect frame_size(bad) fails :bad_capacity
   expect encode("", bad) fails :bad_capacity

@@ -41,19 +41,19 @@ fn cleanly_received(data: [u8]) -> List<i8> {
 
 type Bytes8 = List<[i8; 16]> where 1 <= it.size <= 8
 
-test "any values give what the plain version gives" (bytes: Bytes8) {
+test "any values decode as they do in the plain Viterbi decoder" (bytes: Bytes8) {
   received = bytes.flat_map(values => copy values[..])
   expect decode(received) == plain_decode(received)
 }
 
-test "so does noise of every strength, long enough to overflow costs that weren't rebased" {
+test "noise that would overflow costs that weren't rebased decodes as in the plain decoder" {
   var rng = random.new(1)
   levels: List<i8> = each([-128, 127], [-1, 0, 1], List.filled_by(256, i => i8(i - 128)))
   received = List.filled_by(16 * 160, _ => levels[rng.below(levels.size)])
   expect decode(received) == plain_decode(received)
 }
 
-test "so do sums, up to the largest that four frames can make" (seed: u32) {
+test "sums up to the largest that four frames can make decode as in the plain decoder" (seed: u32) {
   var rng = random.new(seed)
   totals: List<Int> = each([-512, 512], [-512, -1, 1, 512], List.filled_by(1025, i => i - 512))
   received = List.filled_by(16 * 8, _ => Sum { total: i16(totals[rng.below(totals.size)]) })
@@ -61,7 +61,7 @@ test "so do sums, up to the largest that four frames can make" (seed: u32) {
 }
 
 // Clean bits leave the other paths furthest behind, and so nearest to `unreachable`.
-test "the loudest sums come back" (data: List<u8>) {
+test "data comes back from the loudest sums" (data: List<u8>) {
   expect decode(convolution.encode(data).map(bit => Sum { total: if bit { 512 } else { -512 } }))
     == data
 }
