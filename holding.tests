@@ -139,12 +139,13 @@ test "a frame is held for 16 frames' time, and no longer" {
   expect link.deliveries(1, link.front(a) + zeros(10_321) + link.back(a)).is_empty()
 }
 
-test "a delivery is remembered for 16 frames' time, whatever the hold" {
-  hold = each(0, 1)
-  expect link.deliveries(hold, link.clean(a) + zeros(10_320) + link.clean(a))
-    == [(688, made(a)), (11_696, made(a, is_repeat: true))]
-  expect link.deliveries(hold, link.clean(a) + zeros(10_321) + link.clean(a))
-    == [(688, made(a)), (11_697, made(a))]
+test "a delivery is remembered for 16 frames' time and no longer, whatever the hold" {
+  (capacity, size, longest_gap) = each((32, 688, 10_320), (12, 368, 5520))
+  (late, is_repeat) = each((0, true), (1, false))
+  sized = Link { ..link, capacity }
+  stream = sized.clean(b) + zeros(longest_gap + late) + sized.clean(b)
+  expect sized.deliveries(each(0, 1), stream)
+    == [(size, made(b)), (17 * size + late, made(b, is_repeat: is_repeat))]
 }
 
 test "a marker with no body doesn't push out a held frame" {
@@ -203,41 +204,28 @@ test "a frame with its own marker isn't a phantom, whatever it overlaps" {
   expect link.deliveries(1, link.front(a)[..687] + link.back(a)) == [(1375, made(a, 2, 324))]
 }
 
-test "a whole frame of hiss still pushes out a copy" {
-  stream = link.front(a) + hiss(688) + link.back(a)
-  expect link.deliveries(each(0, 1), stream).is_empty()
-  expect link.deliveries(2, stream) == [(2064, made(a, 2, 324))]
-}
-
-// Rule 8 in NOTES.md. The stray marker is inside the unmarked frame, or inside the one before it.
+// Rules 4 and 8 in NOTES.md. The false marker is inside the unmarked frame, or the one before it.
 test "a phantom that's repaired alone is delivered, whichever frame has the false marker" {
   stream = with_marker_at(link.clean(b) + unmarked(link.clean(a)), each(888, 200))
-  expect link.deliveries(0, stream).map(((push, message)) => (push, message.bytes.utf8_lossy()))
-    == [(688, b), (1376, a)]
-  expect link.deliveries(each(1..=3), stream) == link.deliveries(0, stream)
+  found = link.deliveries(0, stream)
+  expect found.map(((push, _)) => push) == [688, 1376] and texts(found) == [b, a]
+  expect link.deliveries(each(1..=3), stream) == found
 }
 
-// Here the phantom is only due thanks to a combined message, so hold 0 doesn't read it.
 test "a phantom that's repaired alone is delivered, if a combined message made it due" {
-  hold = each(1..=3)
-  between = each(0..=2)
-  before =
-    link.front(a) + zeros(688) + unmarked(link.back(a)) + unmarked(link.clean(b)).repeat(between)
-  phantom = with_marker_at(unmarked(link.clean(b)), 200)
-  expect link.deliveries(hold, before + phantom)
-    == link.deliveries(hold, before)
-      + [(before.size + 688, made(b, 1, 64, 40, is_repeat: between > 0))]
-  expect link.deliveries(hold, before + unmarked(link.clean(b))).last()?.0 == before.size + 688
-  expect link.deliveries(0, before + phantom).is_empty()
-}
+  (hold, between) = (each(1..=3), each(0..=2))
+  markerless = unmarked(link.clean(b))
+  before = link.front(a) + zeros(688) + unmarked(link.back(a)) + markerless.repeat(between)
+  earlier = link.deliveries(hold, before)
+  expect earlier.size == 1 + between and earlier[0] == (2064, made(a, 2, 388))
 
-test "a phantom that passes its checksum alone comes out after a combined frame too" {
-  stream = link.front(a)
-    + zeros(688)
-    + unmarked(link.back(a))
-    + with_marker_at(unmarked(link.clean(b)), 200)
-  expect link.deliveries(each(1..=3), stream)
-    == [(2064, made(a, 2, 388)), (2752, made(b, 1, 64, 40))]
+  phantom = with_marker_at(markerless, 200)
+  expect link.deliveries(hold, before + phantom)
+    == earlier + [(before.size + 688, made(b, 1, 64, 40, is_repeat: between > 0))]
+  expect link.deliveries(hold, before + markerless).last()?.0 == before.size + 688
+
+  // With no hold there's no combined message, so nothing is due.
+  expect link.deliveries(0, before + phantom).is_empty()
 }
 
 // At this capacity, the message's own bits pass for a marker at value 833.
@@ -362,7 +350,7 @@ test "each kind of pause needs the hold that README.md gives" {
   (pause, hold) = each((zeros(size), for_zeros), (hiss(size), for_static))
   stream = link.front(a) + pause + link.back(a)
   expect link.deliveries(hold, stream) == [(stream.size, made(a, 2, 324))]
-  expect link.deliveries(hold - 1, stream).is_empty()
+  expect link.deliveries(each(0..hold), stream).is_empty()
 }
 
 test "static in a gap fails as two frames, since they're due, and can push out a copy" {

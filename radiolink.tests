@@ -40,13 +40,6 @@ test "a repeat has just the same bytes, whatever its polarity" {
     == [false, false, false, false, true]
 }
 
-test "a delivery is remembered for 16 frames' time, and no longer" {
-  (late, is_repeat) = each((0, true), (1, false))
-  stream = link.clean("a") + zeros(15 * frame_bits + late) + link.clean("a")
-  expect messages(link.deliveries(0, stream)).map(message => message.is_repeat)
-    == [false, is_repeat]
-}
-
 test "the weakest and the strongest confidences both work" {
   (one, zero) = each((i8(1), i8(-1)), (127, -128), (-128, 127), (1, -128))
   stream = encode("tea", capacity).map(bit => if bit { one } else { zero })
