@@ -277,8 +277,8 @@ really sent. "What can still go wrong" has the cases.
 - Which messages are marked as repeats, and how much damage combining repairs. model.tests compares
   the whole decoder with a plain one at every hold.
 - That `fits` weighs any four bytes in a row, and allows just 3/8. frame.tests tries its edges, and
-  model.tests has a plain version. holding.tests draws hiss and unlike messages that mustn't fit.
-- The holds that longer pauses need, which holding.tests tries at each end of the table's rows.
+  model.tests has a plain version. fit.tests draws hiss and unlike messages that mustn't fit.
+- The holds that longer pauses need, which pauses.tests tries at each end of the table's rows.
 - That the bits on the air are the format above. format.tests compares them with a plain encoder,
   and with frames that were recorded at capacities from 1 to 65,535.
 - That a push frees its working memory, and keeps within its hold's bytes for each bit.

@@ -73,6 +73,11 @@ pub fn flipped(values: [i8], start: Size, end: Size) -> List<i8> {
   values[..start] + inverted(values[start..end]) + values[end..]
 }
 
+// Returns three copies of one of `link`'s frames, each with a different third of its body wrong.
+pub fn with_wrong_thirds(values: [i8]) -> List<List<i8>> {
+  [64, 272, 480].map(start => flipped(values, start, start + 208))
+}
+
 // Puts zeros in place of a frame's marker.
 pub fn unmarked(values: [i8]) -> List<i8> { faded(values, 0, marker.size) }
 

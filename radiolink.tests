@@ -1,3 +1,5 @@
+// The public calls, and how a decoder with no hold finds and repairs frames.
+
 import random
 import ./channel {
   Link, drowned, keeping, made, messages, push_all, static, texts, unmarked, zeros,
@@ -24,20 +26,6 @@ test "a clean transmission comes back byte for byte" (sent: Few<Short>, polarity
   expect messages(link.deliveries(0, stream)) == List.filled_by(sent.size, i => {
     made(sent[i], polarity: polarity, is_repeat: sent[..i].last_items(4).has(sent[i]))
   })
-}
-
-// Each letter is a message, and a capital is one that should be called a repeat.
-test "a repeat is one of the last four deliveries, which may be a repeat too" {
-  letters = each("aAA", "abcdA", "abcdea", "abBBBa", "abcdAefgA")
-  stream = letters.lower_ascii().bytes.flat_map(letter => link.clean([letter]))
-  expect messages(link.deliveries(0, stream)).map(message => message.is_repeat)
-    == letters.bytes.map(c => c < 'a')
-}
-
-test "a repeat has just the same bytes, whatever its polarity" {
-  stream = ["", "\0", "a\0", "a"].flat_map(text => link.clean(text)) + link.clean("", :inverted)
-  expect messages(link.deliveries(0, stream)).map(message => message.is_repeat)
-    == [false, false, false, false, true]
 }
 
 test "the weakest and the strongest confidences both work" {
