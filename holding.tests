@@ -6,7 +6,7 @@ import ./channel {
   Link, a, b, inverted, keeping, link, made, noisy, push_all, texts, unmarked, with_wrong_thirds,
   zeros,
 }
-import ./radiolink { Decoder }
+import ./radiolink { Decoder, Lock }
 
 // ---- What's held
 
@@ -33,6 +33,20 @@ test "a good frame may come between copies, and a combined message may be repeat
   expect link.deliveries(1, stream)
     == [(1376, made(b)), (2064, made(a, 2, 324)), (2752, made(a, is_repeat: true))]
   expect link.deliveries(0, stream) == [(1376, made(b)), (2752, made(a))]
+}
+
+test "a clean copy doesn't use up a held one, which can then give a repeat" {
+  stream = link.front(a) + link.clean(a) + link.back(a)
+  expect link.deliveries(0, stream) == [(1376, made(a))]
+  expect link.deliveries(each(1..=3), stream)
+    == [(1376, made(a)), (2064, made(a, 2, 324, is_repeat: true))]
+}
+
+test "a full hold pushes out its oldest frame" {
+  fronts = [a, b, "We need a doctor", "All clear, come up"].flat_map(text => link.front(text))
+  stream = fronts + link.back(b) + link.back(a)
+  expect link.deliveries(3, stream) == [(3440, made(b, 2, 324))]
+  expect link.deliveries(each(0..=2), stream).is_empty()
 }
 
 test "a marker with no body doesn't push out a held frame" {
@@ -71,11 +85,41 @@ test "a frame with no marker counts in either polarity, whether it's the newest 
     == [(688, made(b)), (2064, made(a, 2, 324))]
 }
 
+test "two copies of the empty message combine, though their markers have opposite polarities" {
+  stream = keeping(link.clean(""), 64, 314) + keeping(link.clean("", :inverted), 438, 688)
+  expect link.deliveries(each(1..=3), stream) == [(1376, made("", 2, 374, polarity: :inverted))]
+  expect link.deliveries(0, stream).is_empty()
+}
+
 test "a frame that gives a combined message is sighted, so the next is due" {
   stream =
     link.front(a) + zeros(688) + inverted(unmarked(link.back(a))) + zeros(64) + link.clean(b)[64..]
   expect link.deliveries(1, stream).map(((push, _)) => push) == [2064, 2752]
   expect link.deliveries(0, stream).is_empty()
+}
+
+// Returns each push that changes the lock, with what it becomes.
+fn lock_changes(hold: Int, stream: [i8]) -> List<(Int, Lock)> {
+  var decoder = Decoder.with_hold(link.capacity, hold), changes = List<(Int, Lock)>()
+  for at, value in stream {
+    before = decoder.lock()
+    _ = decoder.push(value)
+    if decoder.lock() != before { changes.push((at + 1, decoder.lock())) }
+  }
+
+  changes
+}
+
+test "a combined message restores the lock, though its frame has no marker" {
+  stream = link.front(a) + zeros(688) + unmarked(link.back(a)) + zeros(688)
+  expect link.deliveries(0, stream).is_empty()
+  expect lock_changes(0, stream + zeros(688))
+    == [(688, :locked), (1376, :coasting), (2064, :searching)]
+
+  hold = each(1..=3)
+  expect link.deliveries(hold, stream) == [(2064, made(a, 2, 388))]
+  expect lock_changes(hold, stream + zeros(688))
+    == [(688, :locked), (1376, :coasting), (2064, :locked), (2752, :coasting), (3440, :searching)]
 }
 
 // A deviation of 0.9 flips two bits in fifteen.

@@ -1,6 +1,6 @@
 // Which messages are marked as repeats.
 
-import ./channel { Link, b, link, made, messages, zeros }
+import ./channel { Link, a, b, link, made, messages, zeros }
 
 const small = Link { capacity: 12 }
 
@@ -25,4 +25,10 @@ test "a delivery is remembered for 16 frames' time and no longer, whatever the h
   stream = sized.clean(b) + zeros(longest_gap + late) + sized.clean(b)
   expect sized.deliveries(each(0, 1), stream)
     == [(size, made(b)), (17 * size + late, made(b, is_repeat: is_repeat))]
+}
+
+test "a frame with a frame's worth of zeros in its middle comes out twice, and then as a repeat" {
+  stream = link.clean(a)[..376] + zeros(688) + link.clean(a)[376..]
+  expect link.deliveries(each(0..=3), stream)
+    == [(688, made(a, filled: 312)), (1376, made(a, filled: 376, is_repeat: true))]
 }

@@ -28,6 +28,16 @@ test "a copy is a stray, and isn't held, if its marker is wholly inside a cleare
     == [(688, made(b, corrected: 33))]
 }
 
+test "a less clear marker inside a stray makes a stray too, and one that's as clear doesn't" {
+  before = link.clean(b)[..400] + flipped(link.clean(b)[..400], 0, 1)
+  less_clear = before + flipped(link.front(a), 0, 2) + link.back(a)
+  expect link.deliveries(each(0..=3), less_clear).is_empty()
+
+  as_clear = before + flipped(link.front(a), 0, 1) + link.back(a)
+  expect link.deliveries(each(1..=3), as_clear) == [(2176, made(a, 2, 324))]
+  expect link.deliveries(0, as_clear).is_empty()
+}
+
 // ---- What becomes of them
 
 test "a stray is tried alone and with the held frames" {

@@ -76,6 +76,14 @@ test "$(wc -c < twice)" = 1376
 cat once once once once other other other other > expected
 { cat line; echo 'Send rice'; } | ./relay send 32 4 | cmp - expected
 
+echo "A line that's too long is logged and skipped, and the last line needs no newline."
+status=0
+printf 'Send rice\nThe bridge is out\nok' | ./relay send 9 2 > air 2> log || status=$?
+test "$status" = 1
+echo "not sent: 17 bytes don't fit in 9" | cmp - log
+test "$(wc -c < air)" = 1280
+printf '%s\n' 'Send rice' 'Send rice' ok ok | ./relay send 9 | cmp - air
+
 echo "A repeat is printed, and is only logged as one if a hold was given."
 cat line line > expected
 intact='  upright, 0 bits corrected, 0 filled'
