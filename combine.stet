@@ -37,7 +37,7 @@ pub spec fn Selection.suits(self, newest: [i8], held: [Entry<i8>]) -> Bool {
 
 pub spec fn follows_marker(received: [i8], polarity: Polarity) -> Bool {
   received.size >= marker.size
-    and if marker.recognize(received[..marker.size]) is some(marked) { marked == polarity }
+    and if frame.marker_polarity(received) is some(marked) { marked == polarity }
 }
 
 // Whether each of its frames fits the one that was sent, in the polarity that it's added in.
@@ -208,7 +208,7 @@ fn is_allowed(selection: Selection, newest: [i8], held: [Entry<i8>]) -> Bool {
 fn may_have(received: [i8], polarity: Polarity) -> Bool {
   require received.size >= marker.size
 
-  marker.recognize(received[..marker.size]) != polarity.opposite()
+  frame.own_marker(received)?.polarity != polarity.opposite()
 }
 
 // Returns each bit's total confidence, as if every frame had arrived upright.

@@ -6,7 +6,7 @@ import ./confidence {
 }
 import ./convolution
 import ./interleaver
-import ./marker
+import ./marker { Marker }
 import ./packet { Capacity }
 import ./viterbi
 
@@ -23,14 +23,29 @@ pub fn encode(message: [u8], capacity: Capacity) -> List<Bool> {
   bits
 }
 
-pub spec fn has_marker(received: [i8]) -> Bool {
-  received.size >= marker.size and marker.recognize(received[..marker.size]) is not none
+// Returns the marker that a frame begins with, if it's recognized.
+pub fn own_marker(received: [i8]) -> Marker? {
+  require received.size >= marker.size
+
+  claim result?.polarity == marker_polarity(received)
+  claim result?.clarity == marker_clarity(received)
+
+  values = received[..marker.size]
+  polarity = try marker.recognize(values)
+  Marker { polarity, clarity: marker.clarity(values, polarity) }
 }
 
-// How clear its marker is, in the polarity in which that's recognized.
-pub spec fn marker_clarity(received: [i8]) -> marker.Clarity? {
+// Claims speak of a frame's own marker through these three, and not through the code above.
+pub spec fn marker_polarity(received: [i8]) -> Polarity? {
   if received.size < marker.size { return none }
-  marker.clarity(received[..marker.size], try marker.recognize(received[..marker.size]))
+  marker.recognize(received[..marker.size])
+}
+
+pub spec fn has_marker(received: [i8]) -> Bool { marker_polarity(received) is not none }
+
+pub spec fn marker_clarity(received: [i8]) -> marker.Clarity? {
+  polarity = try marker_polarity(received)
+  marker.clarity(received[..marker.size], polarity)
 }
 
 // Whether a marker is recognized in some 64 of these values other than the first 64.
@@ -143,7 +158,7 @@ pub proof fn clean_frame_is_read(
   require message.size <= capacity
   require is_clean(received, encode(message, capacity), polarity)
 
-  claim marker.recognize(received[..marker.size]) == polarity
+  claim marker_polarity(received) == polarity
   claim decode(received, capacity, polarity) is some(bytes) and bytes == message
 
   packed = packet.pack(message, capacity)

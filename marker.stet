@@ -65,6 +65,9 @@ pub simd fn recognize(values: [i8]) -> Polarity? {
 // A marker's number of right signs, less its number of wrong ones.
 pub type Clarity = i8 where -size <= it <= size
 
+// A marker that was recognized.
+pub data Marker { polarity: Polarity, clarity: Clarity }
+
 pub fn clarity(values: [i8], polarity: Polarity) -> Clarity {
   require values.size == size
 

@@ -9,7 +9,7 @@ must not panic
 import ./combine
 import ./confidence
 import ./frame
-import ./marker
+import ./marker { Marker }
 import ./packet
 import ./reader { is_beyond_repair, read_alone, read_combined }
 import ./shelf { Entry, Shelf }
@@ -84,7 +84,7 @@ pub type Decoder {
 // The last frame's worth of values that were pushed, oldest first.
 pub spec fn Decoder.heard(self) -> [i8] { @recent.items() }
 
-// Whether a frame ended `age` values ago, as shown by its marker or its checksum.
+// Whether a frame ended `age` values ago, and had a recognized marker or gave a message.
 pub spec fn Decoder.was_sighted(self, age: Int) -> Bool { @sync.was_sighted(age) }
 
 // How clear that frame's marker was, if it was recognized.
@@ -197,7 +197,7 @@ export fn Decoder.push(edit self, value: i8) -> Message? {
       and reading.selection.fits(@heard(), held, frame.encode(message.bytes, @capacity))
   }
 
-  // A frame is sighted by its marker or its checksum, and remembered for two frames' time.
+  // A frame is sighted by its marker or by giving a message, and remembered for two frames' time.
   claim @was_sighted(0) == (frame.has_marker(@heard()) or result is not none)
   claim every age in 1..2 * period { @was_sighted(age) == (old self).was_sighted(age - 1) }
 
@@ -218,7 +218,7 @@ export fn Decoder.push(edit self, value: i8) -> Message? {
   // A frame that's marked or due is never ignored, whatever it overlaps. It only gives nothing if
   // it's silent, or if it fails both alone and with every selection of the held frames.
   claim if (frame.has_marker(@heard()) or was_due) and result is none {
-    read_alone(@heard(), @capacity, marker.recognize(@heard()[..marker.size])) is none
+    read_alone(@heard(), @capacity, frame.marker_polarity(@heard())) is none
       and if is_beyond_repair(@heard(), @capacity) {
         combine.best_reading(@heard(), held, @capacity) is none
       }
@@ -243,7 +243,7 @@ export fn Decoder.push(edit self, value: i8) -> Message? {
 
   // What a frame gives alone doesn't depend on anything that's held.
   claim if frame.has_marker(@heard()) or was_due {
-    if read_alone(@heard(), @capacity, marker.recognize(@heard()[..marker.size])) is some(alone) {
+    if read_alone(@heard(), @capacity, frame.marker_polarity(@heard())) is some(alone) {
       result is some(message) and message.is_like(alone)
     } else {
       if result is some(message) { message.frame_count > 1 }
@@ -272,7 +272,7 @@ export fn Decoder.push(edit self, value: i8) -> Message? {
   }
 
   // If it can be repaired in its marker's polarity, that's the reading that's delivered.
-  claim if marker.recognize(@heard()[..marker.size]) is some(polarity)
+  claim if frame.marker_polarity(@heard()) is some(polarity)
       and frame.decode(@heard(), @capacity, polarity) is some(bytes) {
     result is some(message) and message.bytes == bytes and message.polarity == polarity
   }
@@ -292,16 +292,17 @@ export fn Decoder.push(edit self, value: i8) -> Message? {
   received = @recent.items()
 
   // Every position is searched, even when locked, so nothing earlier can hide a frame.
-  marked = marker.recognize(received[..marker.size])
-  clarity = marked.map(polarity => marker.clarity(received[..marker.size], polarity))
+  own_marker = frame.own_marker(received)
 
   var message: Message? = none
-  if marked is not none or @sync.is_frame_due() {
+  if own_marker is not none or @sync.is_frame_due() {
     // A frame is read alone first, so that nothing that's held can change what it gives.
-    message = read_alone(received, @capacity, marked)
+    message = read_alone(received, @capacity, own_marker?.polarity)
     if message is none and @held.room() > 0 and received[marker.size..].any(heard => heard != 0) {
       message = read_combined(edit @held, received, @capacity)
-      if message is none and not @is_phantom_or_stray(clarity) { @held.add(received) }
+      if message is none and not @is_phantom(own_marker) and not @is_stray(own_marker) {
+        @held.add(received)
+      }
     }
   }
 
@@ -309,7 +310,7 @@ export fn Decoder.push(edit self, value: i8) -> Message? {
     found.is_repeat = remember(edit @delivered, found.bytes, @capacity)
   }
 
-  @sync.advance(clarity else if message is none { sync.missed } else { sync.unmarked })
+  @sync.advance(own_marker?.clarity, gave_message: message is not none)
   @held.advance()
   @delivered.advance()
   message
@@ -325,11 +326,16 @@ export fn Decoder.lock(self) -> Lock {
   @sync.lock()
 }
 
-// Whether the frame that's just been heard overlaps another that's likelier to be real. Two can't
-// be on the air at once. It has a marker of this clarity, or else it's due.
-fn Decoder.is_phantom_or_stray(self, clarity: marker.Clarity?) -> Bool {
-  if clarity is some(own) { return @sync.is_inside_clearer(own) }
-  @sync.would_overlap() or frame.has_later_marker(@recent.items())
+// Whether the frame that's just been heard, which is marked or due, has no marker and overlaps
+// another frame. Two can't be on the air at once, and the other is likelier to be real.
+fn Decoder.is_phantom(self, own_marker: Marker?) -> Bool {
+  own_marker is none and (@sync.would_overlap() or frame.has_later_marker(@recent.items()))
+}
+
+// Whether the frame that's just been heard has its marker wholly inside an earlier frame, whose own
+// marker is clearer and so likelier to be real.
+fn Decoder.is_stray(self, own_marker: Marker?) -> Bool {
+  own_marker is some(own) and @sync.is_inside_clearer(own.clarity)
 }
 
 // Records a delivery, and returns whether it's a repeat.

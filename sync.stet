@@ -7,7 +7,7 @@
 import ./marker { Clarity }
 import ./window { Window }
 
-// How recently a frame was sighted, by its marker or by its checksum.
+// How recently a frame was sighted, which takes a recognized marker or a message.
 pub type Lock =
   // Not for two frames' time, so only a marker can show where a frame is.
   | searching
@@ -16,17 +16,24 @@ pub type Lock =
   // The last frame was missed, but not the one before it.
   | coasting
 
-// How well a frame was seen: its marker's clarity if that was recognized, and otherwise `unmarked`
-// or `missed`, which are lower than any clarity. A variant would take twice the memory.
-pub type Sighting = i8 where missed <= it <= marker.size
+// What's remembered of the frame that ended with one bit: its marker's clarity if that was
+// recognized, and otherwise `unmarked` or `missed`. Those are below any clarity, so that neither is
+// ever taken for a clearer marker. A variant would take twice the memory.
+type Sighting = i8 where missed <= it <= marker.size
 
-pub const unmarked = -65  // Only its checksum showed it.
-pub const missed = -66
+const unmarked = -marker.size - 1  // It had no marker, but gave a message.
+const missed = unmarked - 1
+
+fn sighting_of(clarity: Clarity?, gave_message: Bool) -> Sighting {
+  if clarity is some(own) { return own }
+  if gave_message { unmarked } else { missed }
+}
 
 pub type Sync {
   // The number of bits in a frame.
   pub readonly period: Size,
-  // For each recent bit, whether it was the last of a frame that was sighted.
+  // For each bit of the last two frames' time, oldest first, whether it ended a frame that was
+  // sighted, and how clear that frame's marker was.
   sightings: Window<Sighting>,
   // How many more bits it will take for the latest sighting to be forgotten.
   patience: Size = 0,
@@ -66,6 +73,8 @@ pub fn Sync.is_frame_due(self) -> Bool {
 pub fn Sync.would_overlap(self) -> Bool {
   claim result == any age in 0..@period - 1 { @was_sighted(age) }
 
+  // The latest sighting will be `2 * period - patience + 1` bits old after the next one, and the
+  // frames overlap if that's less than a period.
   @patience > @period + 1
 }
 
@@ -77,18 +86,21 @@ pub fn Sync.is_inside_clearer(self, clarity: Clarity) -> Bool {
   claim result
     == any age in 0..@period - 64 { @clarity_at(age) is some(earlier) and earlier > clarity }
 
+  // The sighting at `period` is of the bit just before this frame began. So one that's at least a
+  // marker's size later is of a frame that had all of this one's marker inside it.
   @sightings.items()[@period + marker.size..].any(earlier => earlier > clarity)
 }
 
-// Moves on by one bit.
-pub fn Sync.advance(edit self, sighting: Sighting) {
+// Moves on by one bit, which ends a frame that had a marker of this clarity, or none.
+pub fn Sync.advance(edit self, clarity: Clarity?, gave_message: Bool) {
   claim never allocates
   claim @period == old @period
-  claim @was_sighted(0) == (sighting != missed)
-  claim @clarity_at(0) == Clarity.of(sighting)
+  claim @was_sighted(0) == (clarity is not none or gave_message)
+  claim @clarity_at(0) == clarity
   claim every age in 1..2 * @period { @was_sighted(age) == (old self).was_sighted(age - 1) }
   claim every age in 1..2 * @period { @clarity_at(age) == (old self).clarity_at(age - 1) }
 
+  sighting = sighting_of(clarity, gave_message)
   @sightings.push(sighting)
   if sighting != missed { @patience = 2 * @period } else if @patience > 0 { @patience -= 1 }
 }
