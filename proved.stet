@@ -1,5 +1,5 @@
 // Rules that span many calls. Each function here makes the real calls, and is proved for all
-// inputs.
+// inputs. The rules' numbers are those in NOTES.md.
 
 import ./combine
 import ./confidence { Strength, is_clean, is_lightly_damaged, wrong_count }
@@ -7,8 +7,8 @@ import ./frame
 import ./marker
 import ./radiolink { Capacity, Decoder, Message, Polarity }
 
-// One damaged marker doesn't end synchronization if the following marker arrives where expected.
-// The first of the two frames can be anything at all, and so can the second's body.
+// One damaged marker doesn't end synchronization if the following marker arrives where expected
+// (rule 3). The first of the two frames can be anything at all, and so can the second's body.
 pub fn outlasts_a_damaged_marker(edit decoder: Decoder, damaged: [i8], following: [i8]) -> Bool {
   spec period = frame.size(old decoder.capacity)
 
@@ -30,8 +30,8 @@ pub fn outlasts_a_damaged_marker(edit decoder: Decoder, damaged: [i8], following
   decoder.lock() is :locked
 }
 
-// A clean transmission comes back byte for byte, whether inverted or not. The decoder can be in any
-// state, so no earlier slip, inversion or false marker can cost this frame.
+// A clean transmission comes back byte for byte, whether inverted or not (rule 1). The decoder can
+// be in any state, so no earlier slip, inversion or false marker can cost this frame.
 pub fn delivers_a_clean_frame(
   edit decoder: Decoder,
   bytes: [u8],
@@ -99,8 +99,9 @@ pub fn repairs_a_damaged_frame(
   latest
 }
 
-// A frame that's due needs no marker at all. With nothing to show its polarity, another message
-// can only come out if that passes its checksum too, and fits what was heard at least as well.
+// A frame that's due needs no marker at all (rule 4). With nothing to show its polarity, another
+// message can only come out if that passes its checksum too, and fits what was heard at least as
+// well.
 pub fn repairs_an_unmarked_frame(
   edit decoder: Decoder,
   bytes: [u8],
@@ -147,8 +148,8 @@ pub fn repairs_an_unmarked_frame(
   latest
 }
 
-// Holding frames never costs a message. Whatever comes out at hold 0 comes out at every hold, on
-// the same push, with the same bytes, polarity and repair counts.
+// Holding frames never costs a message (rule 8). Whatever comes out at hold 0 comes out at every
+// hold, on the same push, with the same bytes, polarity and repair counts.
 pub fn holding_costs_nothing(capacity: Capacity, hold: Int, stream: [i8]) -> Bool {
   proved require 0 <= hold <= 3
 

@@ -101,10 +101,21 @@ spec fn Decoder.still_holds(self, frames: [Entry<i8>]) -> Bool {
   @held.has_aged(frames, @held.entries())
 }
 
-// Whether these values, as the frame that the next push ends, would be a phantom.
+// Whether these values, as the frame that the next push ends, would be marked or due.
+spec fn Decoder.is_marked_or_due(self, received: [i8]) -> Bool {
+  period = frame.size(@capacity)
+  frame.has_marker(received) or @was_sighted(period - 1) or @was_sighted(2 * period - 1)
+}
+
+// Whether they'd be a failed frame.
+spec fn Decoder.has_failed(self, received: [i8]) -> Bool {
+  @is_marked_or_due(received) and is_beyond_repair(received, @capacity)
+}
+
+// Whether they'd be a phantom, which is due, has no marker, and overlaps another frame.
 spec fn Decoder.takes_for_phantom(self, received: [i8]) -> Bool {
   period = frame.size(@capacity)
-  (@was_sighted(period - 1) or @was_sighted(2 * period - 1))
+  @is_marked_or_due(received)
     and not frame.has_marker(received)
     and (frame.has_later_marker(received) or any age in 0..period - 1 { @was_sighted(age) })
 }
@@ -157,23 +168,33 @@ export fn Decoder.with_hold(capacity: Int, hold: Int) -> Decoder fails Problem {
 // held ones, returns its message.
 export fn Decoder.push(edit self, value: i8) -> Message? {
   spec period = frame.size(old @capacity)
-  spec was_due = (old self).was_sighted(period - 1) or (old self).was_sighted(2 * period - 1)
   spec held = (old self).held_frames()
 
-  claim terminates
-  claim @hold() == (old self).hold()
-  claim @capacity == old @capacity and @heard() == (old self).heard()[1..] + [value]
+  // What comes out. A frame that's marked or due is never ignored (rule 4 in NOTES.md), and what it
+  // gives alone doesn't depend on what's held (rule 8). `read_alone` claims which message that is.
+  claim if (old self).is_marked_or_due(@heard())
+      and read_alone(@heard(), @capacity, frame.marker_polarity(@heard())) is some(alone) {
+    result is some(message) and message.is_like(alone)
+  } else if (old self).has_failed(@heard())
+      and combine.best_reading(@heard(), held, @capacity) is some(reading) {
+    result is some(message) and message.is_from(reading) and message.frame_count <= 1 + @hold()
+  } else {
+    result is none
+  }
 
-  // Nothing piles up from one push to the next, since these fields have fixed sizes.
-  claim identical(self, Decoder {
-    ..old self,
-    recent: @recent,
-    sync: @sync,
-    held: @held,
-    delivered: @delivered,
-  })
+  // What's held afterwards. The frames in a message are forgotten (rule 9), and a phantom or a
+  // stray never pushes one out (rule 10).
+  claim if not (old self).has_failed(@heard()) {
+    @still_holds(held)
+  } else if combine.best_reading(@heard(), held, @capacity) is some(reading) {
+    @still_holds(reading.selection.others(held))
+  } else if (old self).takes_for_phantom(@heard()) or (old self).takes_for_stray(@heard()) {
+    @still_holds(held)
+  } else {
+    @still_holds(@held.adding(held, @heard()))
+  }
 
-  // Nothing is delivered that failed its checksum, and its repairs are counted exactly.
+  // Nothing is delivered unless it passes its checksum, alone or combined (rule 2).
   claim if result is some(message) {
     if message.frame_count == 1 {
       packet.carries(frame.likeliest_packet(@heard(), message.polarity), message.bytes)
@@ -186,107 +207,33 @@ export fn Decoder.push(edit self, value: i8) -> Message? {
     }
   }
 
+  // The repair counts are the bits that really were wrong or missing (rule 5).
   claim if result is some(message) {
     message.repairs.counts(@heard(), frame.encode(message.bytes, @capacity), message.polarity)
   }
 
-  // No frame goes into a combined message that it doesn't fit.
+  // No frame goes into a combined message that it doesn't fit (rule 11).
   claim if result is some(message) and message.frame_count > 1 {
     combine.best_reading(@heard(), held, @capacity) is some(reading)
-      and message.is_from(reading)
       and reading.selection.fits(@heard(), held, frame.encode(message.bytes, @capacity))
   }
 
-  // A frame is sighted by its marker or by giving a message, and remembered for two frames' time.
+  // Every push ends, and nothing piles up, since these fields have fixed sizes (rule 6).
+  claim terminates
+  claim identical(self, Decoder {
+    ..old self,
+    recent: @recent,
+    sync: @sync,
+    held: @held,
+    delivered: @delivered,
+  })
+
+  // What the next push goes by. proved.stet builds on this for the rules that span many pushes.
+  claim @hold() == (old self).hold() and @heard() == (old self).heard()[1..] + [value]
   claim @was_sighted(0) == (frame.has_marker(@heard()) or result is not none)
-  claim every age in 1..2 * period { @was_sighted(age) == (old self).was_sighted(age - 1) }
-
-  // So is the clarity of its marker.
   claim @clarity_at(0) == frame.marker_clarity(@heard())
+  claim every age in 1..2 * period { @was_sighted(age) == (old self).was_sighted(age - 1) }
   claim every age in 1..2 * period { @clarity_at(age) == (old self).clarity_at(age - 1) }
-
-  // A phantom or a stray never pushes out a held frame. Only those in its message are forgotten.
-  claim if (old self).takes_for_phantom(@heard()) or (old self).takes_for_stray(@heard()) {
-    if result is some(message) and message.frame_count > 1 {
-      combine.best_reading(@heard(), held, @capacity) is some(reading)
-        and @still_holds(reading.selection.others(held))
-    } else {
-      @still_holds(held)
-    }
-  }
-
-  // A frame that's marked or due is never ignored, whatever it overlaps. It only gives nothing if
-  // it's silent, or if it fails both alone and with every selection of the held frames.
-  claim if (frame.has_marker(@heard()) or was_due) and result is none {
-    read_alone(@heard(), @capacity, frame.marker_polarity(@heard())) is none
-      and if is_beyond_repair(@heard(), @capacity) {
-        combine.best_reading(@heard(), held, @capacity) is none
-      }
-  }
-
-  // If its own marker is recognized, it's then held, unless it's a stray.
-  claim if frame.has_marker(@heard())
-      and not (old self).takes_for_stray(@heard())
-      and @heard()[marker.size..].any(heard => heard != 0) {
-    result is not none or @still_holds(@held.adding(held, @heard()))
-  }
-
-  // Only a frame that's marked or due is delivered, and just as it was decoded.
-  claim if result is some(message) {
-    (frame.has_marker(@heard()) or was_due)
-      and if message.frame_count == 1 {
-        frame.decode(@heard(), @capacity, message.polarity) == message.bytes
-      } else {
-        is_beyond_repair(@heard(), @capacity) and message.frame_count <= 1 + @hold()
-      }
-  }
-
-  // What a frame gives alone doesn't depend on anything that's held.
-  claim if frame.has_marker(@heard()) or was_due {
-    if read_alone(@heard(), @capacity, frame.marker_polarity(@heard())) is some(alone) {
-      result is some(message) and message.is_like(alone)
-    } else {
-      if result is some(message) { message.frame_count > 1 }
-    }
-  }
-
-  // A failed frame gives its best reading, and just the frames in that are forgotten. If there's
-  // none, it's held, unless it's a phantom or a stray. Nothing else changes what's held, but time.
-  claim if not ((frame.has_marker(@heard()) or was_due) and is_beyond_repair(@heard(), @capacity)) {
-    @still_holds(held)
-  } else if combine.best_reading(@heard(), held, @capacity) is some(reading) {
-    result is some(message)
-      and message.is_from(reading)
-      and @still_holds(reading.selection.others(held))
-  } else if (old self).takes_for_phantom(@heard()) or (old self).takes_for_stray(@heard()) {
-    result is none and @still_holds(held)
-  } else {
-    result is none and @still_holds(@held.adding(held, @heard()))
-  }
-
-  // A frame that's marked or due is delivered if it can be repaired, in either polarity.
-  claim if frame.has_marker(@heard()) or was_due {
-    every polarity: Polarity {
-      if frame.decode(@heard(), @capacity, polarity) is not none { result is not none }
-    }
-  }
-
-  // If it can be repaired in its marker's polarity, that's the reading that's delivered.
-  claim if frame.marker_polarity(@heard()) is some(polarity)
-      and frame.decode(@heard(), @capacity, polarity) is some(bytes) {
-    result is some(message) and message.bytes == bytes and message.polarity == polarity
-  }
-
-  // With no marker to go by, no other reading needs fewer corrections than the one that's
-  // delivered.
-  claim if result is some(message) and not frame.has_marker(@heard()) {
-    every polarity: Polarity {
-      if frame.decode(@heard(), @capacity, polarity) is some(bytes) {
-        message.repairs.corrected
-          <= confidence.wrong_count(@heard(), frame.encode(bytes, @capacity), polarity, period)
-      }
-    }
-  }
 
   @recent.push(value)
   received = @recent.items()

@@ -48,6 +48,7 @@ internal spec fn Message.is_from(self, reading: combine.Reading) -> Bool {
 internal fn read_alone(received: [i8], capacity: Capacity, marked: Polarity?) -> Message? {
   require received.size == frame.size(capacity)
 
+  // It gives a message if it can be repaired in either polarity, and just as that was decoded.
   claim (result is none)
     == (frame.decode(received, capacity, :upright) is none
       and frame.decode(received, capacity, :inverted) is none)
@@ -59,10 +60,12 @@ internal fn read_alone(received: [i8], capacity: Capacity, marked: Polarity?) ->
       and message.repairs.counts(received, frame.encode(message.bytes, capacity), message.polarity)
   }
 
+  // If it passes its checksum in both polarities, its marker decides.
   claim if marked is some(polarity) and frame.decode(received, capacity, polarity) is some(bytes) {
     result is some(message) and message.bytes == bytes and message.polarity == polarity
   }
 
+  // With no marker to go by, no other reading needs fewer corrections.
   claim if result is some(message) and marked is none {
     every polarity: Polarity {
       if frame.decode(received, capacity, polarity) is some(bytes) {
