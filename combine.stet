@@ -10,6 +10,7 @@ import ./shelf { Entry }
 
 part proofs/combine
 
+// Whatever lists a selection's places one by one, here and in the proofs, has to change with this.
 pub const max_hold = 3
 
 // The number of frames in a selection, including the newest.
@@ -17,22 +18,26 @@ pub type FrameCount = Int where 1 <= it <= max_hold + 1
 
 // Which frames to add up, and the polarity that each is taken to have arrived in.
 pub data Selection {
-  newest: Polarity,
+  newest_polarity: Polarity,
   // These are oldest first, as the held frames are. One that's left out has none.
-  held: [Polarity?; max_hold],
+  held_polarities: [Polarity?; max_hold],
 }
 
-pub fn Selection.has(self, index: Size) -> Bool { index < max_hold and @held[index] is not none }
+pub fn Selection.has(self, index: Size) -> Bool {
+  index < max_hold and @held_polarities[index] is not none
+}
 
 pub fn Selection.frame_count(self) -> FrameCount { 1 + Int(@has(0)) + Int(@has(1)) + Int(@has(2)) }
 
 // Whether it takes at least one held frame, and takes every marked frame in its marker's polarity.
 pub spec fn Selection.suits(self, newest: [i8], held: [Entry<i8>]) -> Bool {
-  follows_marker(newest, @newest) and @held.any(part => part is not none) and every index in 0..3 {
-    if @held[index] is some(polarity) {
-      index < held.size and follows_marker(held[index].items, polarity)
+  follows_marker(newest, @newest_polarity)
+    and @held_polarities.any(part => part is not none)
+    and every index in 0..max_hold {
+      if @held_polarities[index] is some(polarity) {
+        index < held.size and follows_marker(held[index].items, polarity)
+      }
     }
-  }
 }
 
 pub spec fn follows_marker(received: [i8], polarity: Polarity) -> Bool {
@@ -44,9 +49,9 @@ pub spec fn follows_marker(received: [i8], polarity: Polarity) -> Bool {
 pub spec fn Selection.fits(self, newest: [i8], held: [Entry<i8>], sent: [Bool]) -> Bool {
   newest.size == sent.size
     and sent.size >= marker.size
-    and frame.fits(newest, sent, @newest)
-    and every index in 0..3 {
-      if @held[index] is some(polarity) {
+    and frame.fits(newest, sent, @newest_polarity)
+    and every index in 0..max_hold {
+      if @held_polarities[index] is some(polarity) {
         index < held.size
           and held[index].items.size == sent.size
           and frame.fits(held[index].items, sent, polarity)
@@ -60,7 +65,11 @@ pub spec fn Selection.others(self, held: [Entry<i8>]) -> [Entry<i8>] {
 }
 
 pub spec fn Selection.unless_taken(self, held: [Entry<i8>], index: Size) -> [Entry<i8>] {
-  if index < min(held.size, 3) and @held[index] is none { held[index..index + 1] } else { [] }
+  if index < min(held.size, max_hold) and @held_polarities[index] is none {
+    held[index..index + 1]
+  } else {
+    []
+  }
 }
 
 // Of two selections that tie on all else, the one that's earlier here is taken.
@@ -72,7 +81,9 @@ fn all_selections() -> List<Selection> {
   for newest in Polarity.all {
     for third in ways {
       for second in ways {
-        for first in ways { all.push(Selection { newest, held: [first, second, third] }) }
+        for first in ways {
+          all.push(Selection { newest_polarity: newest, held_polarities: [first, second, third] })
+        }
       }
     }
   }
@@ -89,13 +100,14 @@ pub data Reading {
 }
 
 // The lowest is best: the fewest corrections, the fewest frames, the most recent ones, and upright.
+// It needn't ask `has(0)`, which follows from the number of frames and the other two places.
 fn Reading.rank(self) -> (Size, FrameCount, Bool, Bool, Bool) {
   (
     @repairs.corrected,
     @selection.frame_count(),
     not @selection.has(2),
     not @selection.has(1),
-    @selection.newest is :inverted,
+    @selection.newest_polarity is :inverted,
   )
 }
 
@@ -108,7 +120,7 @@ pub spec fn beats(first: Reading, second: Reading) -> Bool {
 
   if a.frame_count() != b.frame_count() { return a.frame_count() < b.frame_count() }
   if recency(a) != recency(b) { return recency(a) > recency(b) }
-  a.newest is :upright and b.newest is :inverted
+  a.newest_polarity is :upright and b.newest_polarity is :inverted
 }
 
 // A frame counts for more than all of the older ones together.
@@ -174,7 +186,11 @@ pub fn try_selection(
         reading.bytes,
       )
       and selection.fits(newest, held, frame.encode(reading.bytes, capacity))
-      and reading.repairs.counts(newest, frame.encode(reading.bytes, capacity), selection.newest)
+      and reading.repairs.counts(
+        newest,
+        frame.encode(reading.bytes, capacity),
+        selection.newest_polarity,
+      )
   }
 
   if not is_allowed(selection, newest, held) { return none }
@@ -182,12 +198,16 @@ pub fn try_selection(
 
   // A sum can pass its checksum when one frame outvotes another that carried something else.
   sent = frame.encode(bytes, capacity)
-  if not frame.fits(newest, sent, selection.newest) { return none }
-  for index, part in selection.held {
+  if not frame.fits(newest, sent, selection.newest_polarity) { return none }
+  for index, part in selection.held_polarities {
     if part is some(polarity) and not frame.fits(held[index].items, sent, polarity) { return none }
   }
 
-  Reading { selection, bytes, repairs: frame.count_repairs(newest, sent, selection.newest) }
+  Reading {
+    selection,
+    bytes,
+    repairs: frame.count_repairs(newest, sent, selection.newest_polarity),
+  }
 }
 
 fn is_allowed(selection: Selection, newest: [i8], held: [Entry<i8>]) -> Bool {
@@ -196,12 +216,12 @@ fn is_allowed(selection: Selection, newest: [i8], held: [Entry<i8>]) -> Bool {
 
   claim result == selection.suits(newest, held)
 
-  for index, part in selection.held {
+  for index, part in selection.held_polarities {
     polarity = part else continue
     if index >= held.size or not may_have(held[index].items, polarity) { return false }
   }
 
-  selection.frame_count() > 1 and may_have(newest, selection.newest)
+  selection.frame_count() > 1 and may_have(newest, selection.newest_polarity)
 }
 
 // A frame counts in its marker's polarity, or in either if its marker isn't recognized.
@@ -221,8 +241,8 @@ pub fn add_up(selection: Selection, newest: [i8], held: [Entry<i8>]) -> List<Sum
   claim result.size == newest.size
   claim every at, sum in result { sum.total == total(selection, newest, held, at, max_hold) }
 
-  var sums = newest.map(value => Sum { total: as_upright(value, selection.newest) })
-  for index, part in selection.held {
+  var sums = newest.map(value => Sum { total: as_upright(value, selection.newest_polarity) })
+  for index, part in selection.held_polarities {
     polarity = part else continue
     for at, value in held[index].items { sums[at].total += as_upright(value, polarity) }
   }
@@ -240,9 +260,9 @@ pub spec fn total(
 ) -> Int {
   claim result.abs() <= 128 * (max(count, 0) + 1)
 
-  if not 0 < count <= max_hold { return support(newest, at, selection.newest) }
+  if not 0 < count <= max_hold { return support(newest, at, selection.newest_polarity) }
   before = total(selection, newest, held, at, count - 1)
-  polarity = selection.held[count - 1] else return before
+  polarity = selection.held_polarities[count - 1] else return before
   before + if count <= held.size { support(held[count - 1].items, at, polarity) } else { 0 }
 }
 

@@ -9,7 +9,11 @@ fn best(newest: [i8], held: [List<i8>]) -> Reading? {
 }
 
 test "confidences are added exactly, from the weakest to the strongest" {
-  selection = Selection { newest: :inverted, held: [:inverted, :inverted, :inverted] }
+  selection = Selection {
+    newest_polarity: :inverted,
+    held_polarities: [:inverted, :inverted, :inverted],
+  }
+
   held = entries([[-128, 127, 127], [-128, 127, -127], [-128, 127, 0]])
   expect add_up(selection, [-128, 127, 1], held).map(sum => sum.total) == [512, -508, -1]
 }
@@ -20,7 +24,7 @@ test "two halves make a message, in any polarities, with their markers or withou
   (second, filled) = each((link.back("a", later), 158), (unmarked(link.back("a", later)), 222))
   expect best(second, []) is none
   expect best(second, [first]) == Reading {
-    selection: Selection { newest: later, held: [earlier, none, none] },
+    selection: Selection { newest_polarity: later, held_polarities: [earlier, none, none] },
     bytes: copy "a".bytes,
     repairs: Repairs { corrected: 0, filled },
   }
@@ -39,7 +43,7 @@ fn third(number: Size) -> List<i8> {
 
 // Says which of the held frames the best reading takes.
 fn taken(newest: [i8], held: [List<i8>]) -> List<Bool>? {
-  best(newest, held).map(reading => reading.selection.held.map(part => part is not none))
+  best(newest, held).map(reading => reading.selection.held_polarities.map(part => part is not none))
 }
 
 test "selections are ranked by the fewest corrections before the fewest frames" {
@@ -72,14 +76,15 @@ test "of selections that tie with the same frames, the one with the newest uprig
   var newest = keeping(link.clean("a"), 0, 0)
   newest[2..].fill(0)
   newest[0] *= -1
-  expect best(newest, [link.clean("a")])?.selection.newest == :upright
+  expect best(newest, [link.clean("a")])?.selection.newest_polarity == :upright
   newest[1] *= -1
-  expect best(newest, [link.clean("a")])?.selection.newest == :inverted
+  expect best(newest, [link.clean("a")])?.selection.newest_polarity == :inverted
 }
 
 test "selections that tie on all else have the held frames upright, the most recent first" {
-  pairs =
-    selections.filter(it => it.newest is :upright and it.has(0) and it.has(1) and not it.has(2))
-  expect pairs.map(it => (it.held[1] == :upright, it.held[0] == :upright))
+  pairs = selections.filter(
+    it => it.newest_polarity is :upright and it.has(0) and it.has(1) and not it.has(2)
+  )
+  expect pairs.map(it => (it.held_polarities[1] == :upright, it.held_polarities[0] == :upright))
     == [(true, true), (true, false), (false, true), (false, false)]
 }

@@ -14,7 +14,8 @@ const pattern: u64 = 0x0da9_14e4_e36e_e2c0
 pub const bits: List<Bool> = List.filled_by(size, i => (pattern >> i) & 1 == 1)
 
 // How many standard deviations of noise a match has to stand above. Noise does that at about one
-// position in a million, whatever its volume, and then only costs a decoding that fails.
+// position in a million, whatever its volume. Such a false marker costs decodings that fail, and
+// unless its frame is a stray, that may be held and push out a real copy.
 const threshold = 5
 
 // Whether enough of the marker arrived. Up to 12 bits may be wrong, however loudly, and two missing

@@ -100,8 +100,8 @@ pub fn repairs_a_damaged_frame(
 }
 
 // A frame that's due needs no marker at all (rule 4). With nothing to show its polarity, another
-// message can only come out if that passes its checksum too, and fits what was heard at least as
-// well.
+// message can only come out if that passes its checksum too, and needs no more corrections than the
+// one that was sent.
 pub fn repairs_an_unmarked_frame(
   edit decoder: Decoder,
   bytes: [u8],

@@ -38,9 +38,9 @@ internal spec fn Message.is_like(self, other: Message) -> Bool {
 // Whether it's the message of this reading.
 internal spec fn Message.is_from(self, reading: combine.Reading) -> Bool {
   @bytes == reading.bytes
-    and @polarity == reading.selection.newest
+    and @polarity == reading.selection.newest_polarity
     and @repairs == reading.repairs
-    and @frame_count == 1 + reading.selection.held.count(part => part is not none)
+    and @frame_count == 1 + reading.selection.held_polarities.count(part => part is not none)
 }
 
 // Returns the message that a frame gives by itself. `marked` is its marker's polarity, if that was
@@ -141,7 +141,7 @@ internal fn read_combined(edit held: Shelf<i8>, received: [i8], capacity: Capaci
 
   Message {
     bytes: reading.bytes,
-    polarity: reading.selection.newest,
+    polarity: reading.selection.newest_polarity,
     repairs: reading.repairs,
     frame_count: reading.selection.frame_count(),
   }

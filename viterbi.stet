@@ -67,11 +67,15 @@ pub fn decode(received: [any Confidence]) -> List<u8> {
 // Whether each of the data's coded bits arrived with the right sign.
 pub spec fn is_clean_code(received: [any Confidence], data: [u8]) -> Bool {
   received.size == 16 * (data.size + 1) and every step in 0..8 * (data.size + 1) {
-    fits(received[2 * step].level(), received[2 * step + 1].level(), register_at(data, step))
+    has_right_signs(
+      received[2 * step].level(),
+      received[2 * step + 1].level(),
+      register_at(data, step),
+    )
   }
 }
 
-spec fn fits(first: Level, second: Level, register: Register) -> Bool {
+spec fn has_right_signs(first: Level, second: Level, register: Register) -> Bool {
   agrees(first, convolution.first_output(register), :upright)
     and agrees(second, convolution.second_output(register), :upright)
 }

@@ -5,10 +5,10 @@ part of combine
 spec fn position(selection: Selection) -> Int {
   claim 0 <= result < 54
 
-  27 * Int(selection.newest)
-    + 9 * digit(selection.held[2])
-    + 3 * digit(selection.held[1])
-    + digit(selection.held[0])
+  27 * Int(selection.newest_polarity)
+    + 9 * digit(selection.held_polarities[2])
+    + 3 * digit(selection.held_polarities[1])
+    + digit(selection.held_polarities[0])
 }
 
 spec fn digit(part: Polarity?) -> Int {
