@@ -19,7 +19,15 @@ test "two orders that hold their own CRC-32s don't give one that nobody sent" {
 }
 
 // "Ward 1: send 5 sacks" and "Ward 2: send 8 sacks" at a capacity of 160, each with its order's
-// CRC-32, through noise that flips two bits in 15. REVIEWS.md has the command that made them.
+// CRC-32, through noise that flips two bits in 15. This Python made them, with README.md's relay:
+//
+//   import base64, random, subprocess, zlib
+//   def line(ward, order): return ward + order + zlib.crc32(order).to_bytes(4, "little") + b"\n"
+//   lines = line(b"Ward 1: ", b"send 5 sacks") + line(b"Ward 2: ", b"send 8 sacks")
+//   air = subprocess.check_output(["out/relay", "send", "160"], input=lines)
+//   random.seed(452)
+//   noisy = [round((20 if bit == 100 else -20) + random.gauss(0, 18)) for bit in air]
+//   print(base64.b64encode(bytes(value & 255 for value in noisy)).decode())
 const two_orders = """
   3gLr3N0RHCnv+PzZrhkFFOomISHwBhjQMQv8597/HPwA9x3w7x8iE+L8C9cXyuTy+sjVDusR+xkJAyUnBAvx6wwNBezr7xTr
   3yEG+9vlHAcbBhMjDD3l6BAsAvIE7dkUEfn2+gYk9Avb4/UbHiv7KQsRBhb0z/H28xIW/vf86SAFIxfj9tXuGhgSG/EoHAv8
