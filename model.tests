@@ -1,5 +1,6 @@
-// Compares the decoder with a plain one that follows NOTES.md. That shares the recognizing and the
-// decoding of one frame, which have plain versions of their own, and nothing else.
+// Compares the decoder with a plain one that follows README.md and NOTES.md. That shares the
+// recognizing and the decoding of one frame, which have plain versions of their own, and nothing
+// else.
 
 import random
 import ./channel
